@@ -1,0 +1,33 @@
+// What a client may ask for. Every value of these types is safe to run, or else is refused.
+
+// A position in the client's window, whose top left is (0, 0). y grows downward.
+pub data Point { x: i32, y: i32 }
+
+// The pixels from (x, y) up to, but not including, (x + width, y + height).
+pub data Rect { x: i32, y: i32, width: i32, height: i32 }
+
+// The package gives the bits no meaning, and never blends them.
+pub type Color = u32
+
+pub type Command = fill(Rect, Color)
+
+// Why a command was refused.
+pub type Problem = negative_size
+
+Problem is Shown {
+  fn text(self) -> Text {
+    match self {
+      :negative_size => "a rectangle's width or height is negative"
+    }
+  }
+}
+
+pub fn Rect.right(self) -> Int { Int(@x) + @width }
+
+pub fn Rect.bottom(self) -> Int { Int(@y) + @height }
+
+pub fn Rect.has_negative_size(self) -> Bool { @width < 0 or @height < 0 }
+
+pub fn Rect.is_within(self, width: Int, height: Int) -> Bool {
+  @x >= 0 and @y >= 0 and @right() <= width and @bottom() <= height
+}

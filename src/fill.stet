@@ -1,0 +1,31 @@
+// A rectangle that's being filled, from the top down.
+import ./commands { Color, Rect }
+import ./span { Span }
+import ./window { Extent, Window }
+import ./work { pay, row_cost }
+
+// The rows from top up to bottom haven't been started.
+pub type Fill { color: Color, left: Extent, right: Extent, top: Extent, bottom: Extent, span: Span }
+
+// Returns none if nothing of it is visible.
+pub fn Fill.start(window: Window, area: Rect, color: Color) -> Fill? {
+  (left, right) = (window.clip_x(area.x), window.clip_x(area.right()))
+  (top, bottom) = (window.clip_y(area.y), window.clip_y(area.bottom()))
+  if left >= right or top >= bottom { return none }
+  Fill { color, left, right, top, bottom, span: Span {} }
+}
+
+// Draws as much as the budget pays for, and returns whether it finished.
+pub fn Fill.draw(edit self, window: Window, edit pixels: [Color], edit budget: Size) -> Bool {
+  loop {
+    if @span.is_empty() {
+      if @top == @bottom { return true }
+      if not pay(edit budget, row_cost) { return false }
+      @span = Span { y: @top, left: @left, right: @right }
+      @top += 1
+    }
+
+    @span.paint(window, edit pixels, @color, edit budget)
+    if not @span.is_empty() { return false }
+  }
+}

@@ -1,0 +1,27 @@
+// A command that has been checked and clipped, with how far it has been drawn.
+import ./commands { Color, Command, Problem }
+import ./fill { Fill }
+import ./window { Window }
+
+pub type Shape = fill(Fill)
+
+// Returns why the command can't be run in this window, if it can't.
+pub fn problem_with(command: Command, _window: Window) -> Problem? {
+  match command {
+    :fill(area, _) => if area.has_negative_size() { :negative_size } else { none }
+  }
+}
+
+// Takes a command that has no problem. Returns none if there's nothing to draw.
+pub fn Shape.start(command: Command, window: Window) -> Shape? {
+  match command {
+    :fill(area, color) => :fill(try Fill.start(window, area, color))
+  }
+}
+
+// Draws as much as the budget pays for, and returns whether it finished.
+pub fn Shape.draw(edit self, window: Window, edit pixels: [Color], edit budget: Size) -> Bool {
+  match edit self {
+    :fill(fill) => fill.draw(window, edit pixels, edit budget)
+  }
+}

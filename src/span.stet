@@ -1,0 +1,21 @@
+// The part of a row that's still to be drawn. This is what lets a shape pause in mid-row.
+import ./commands { Color }
+import ./window { Extent, Window }
+
+pub data Span { y: Extent = 0, left: Extent = 0, right: Extent = 0 }
+
+pub fn Span.is_empty(self) -> Bool { @left == @right }
+
+// Paints as many pixels as the budget pays for, from the left.
+pub inline fn Span.paint(
+  edit self,
+  window: Window,
+  edit pixels: [Color],
+  color: Color,
+  edit budget: Size,
+) {
+  count = min(@right - @left, budget)
+  window.fill_run(edit pixels, @left, @y, count, color)
+  @left += count
+  budget -= count
+}

@@ -1,0 +1,60 @@
+// A client's rectangle of the screen. This is the only module that indexes the screen's pixels.
+import ./commands { Color, Rect }
+
+// A width, a height or a position on the screen.
+pub type Extent = Int where 0 <= it < 1 << 31
+
+pub type Window {
+  pub readonly screen_width: Extent,
+  pub readonly screen_height: Extent,
+  pub readonly left: Extent,
+  pub readonly top: Extent,
+  pub readonly width: Extent,
+  pub readonly height: Extent,
+} where left + width <= screen_width, top + height <= screen_height
+
+pub data OffScreen {}
+
+OffScreen is Shown {
+  fn text(self) -> Text { "a window has to be a rectangle within the screen" }
+}
+
+// The screen's pixels are stored row by row from the top. If its rows are padded, count the padding
+// in screen_width.
+pub fn Window.new(screen_width: Extent, screen_height: Extent, area: Rect) -> Window
+    fails OffScreen {
+  if area.has_negative_size() or not area.is_within(screen_width, screen_height) {
+    fail OffScreen {}
+  }
+
+  Window {
+    screen_width,
+    screen_height,
+    left: area.x,
+    top: area.y,
+    width: area.width,
+    height: area.height,
+  }
+}
+
+// How many pixels the whole screen has.
+pub fn Window.screen_size(self) -> Int { @screen_width * @screen_height }
+
+internal fn Window.clip_x(self, x: Int) -> Extent { x.clamp(0, @width) }
+
+internal fn Window.clip_y(self, y: Int) -> Extent { y.clamp(0, @height) }
+
+// Sets count pixels of row y, starting at column x.
+internal inline fn Window.fill_run(
+  self,
+  edit pixels: [Color],
+  x: Extent,
+  y: Extent,
+  count: Extent,
+  color: Color,
+) {
+  start = @offset(x, y)
+  pixels[start..start + count].fill(color)
+}
+
+fn Window.offset(self, x: Extent, y: Extent) -> Int { (@top + y) * @screen_width + @left + x }

@@ -1,0 +1,81 @@
+import pausedraw { Color, Command, Job, Point, Rect, Report, Window, min_allowance }
+import ./model
+
+pub const lowest = i32.min_value()
+pub const highest = i32.max_value()
+pub const unlimited = 1 << 56
+
+// Most tests draw in this window, which has other clients' pixels on every side.
+pub const screen_width = 16
+pub const screen_height = 14
+pub const area = Rect { x: 3, y: 2, width: 11, height: 9 }
+
+pub fn point(x: Int, y: Int) -> Point { Point { x: i32(x), y: i32(y) } }
+
+pub fn rect(x: Int, y: Int, width: Int, height: Int) -> Rect {
+  Rect { x: i32(x), y: i32(y), width: i32(width), height: i32(height) }
+}
+
+pub fn new_job(window: Rect = area) -> Job {
+  Job.new(Window.new(screen_width, screen_height, window))
+}
+
+// Every pixel is different, so any that's moved or changed shows.
+pub fn new_screen() -> List<Color> {
+  List.filled_by(screen_width * screen_height, i => u32(1000 + i))
+}
+
+// Runs the commands straight through in a blank window, and returns its rows.
+pub fn picture(width: Int, height: Int, commands: [Command]) -> List<Text> {
+  var job = Job.new(Window.new(width, height, rect(0, 0, width, height)))
+  var pixels = List.filled(width * height, u32(0))
+  expect job.run(commands, edit pixels, unlimited).status == :finished
+  pixels.chunks(width).map(row => row.map(c => if c == 0 { "." } else { "{c}" }).join(""))
+}
+
+// Makes one call, and checks the rules that hold for each.
+pub fn checked_run(
+  edit job: Job,
+  commands: [Command],
+  edit pixels: List<Color>,
+  allowance: Size,
+) -> Report {
+  before = copy pixels
+  report = job.run(commands, edit pixels, allowance)
+  changed = List.filled_by(pixels.size, i => Int(pixels[i] != before[i])).sum()
+  expect changed <= report.spent <= allowance
+  if report.status is :paused and allowance >= min_allowance { expect report.spent > 0 }
+  report
+}
+
+// Runs the commands straight through, and again with each of the allowances in turn and then the
+// minimum. Both runs have to match the model, and cost the same.
+pub fn expect_model(commands: [Command], allowances: [Size] = [], window: Rect = area) {
+  (expected, completed) = model.draw(new_screen(), screen_width, window, commands)
+
+  var job = new_job(window), pixels = new_screen()
+  straight = job.run(commands, edit pixels, unlimited)
+  expect pixels == expected and job.completed == completed
+  expect straight.status != :paused
+    and (straight.status == :finished) == (completed == commands.size)
+
+  job = new_job(window)
+  pixels = new_screen()
+  var report = Report { status: :paused, spent: 0 }, spent = 0, calls = 0
+  while report.status is :paused {
+    allowance = if calls < allowances.size { allowances[calls] } else { min_allowance }
+    report = checked_run(edit job, commands, edit pixels, allowance)
+    spent += report.spent
+    calls += 1
+  }
+
+  expect pixels == expected and job.completed == completed
+  expect report.status == straight.status and spent == straight.spent
+}
+
+// Tries a first pause after every possible amount of work.
+pub fn expect_model_at_every_pause(commands: [Command]) {
+  var job = new_job(), pixels = new_screen()
+  total = job.run(commands, edit pixels, unlimited).spent
+  for first in 0..=total { expect_model(commands, [first, unlimited]) }
+}

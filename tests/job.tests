@@ -1,0 +1,56 @@
+import pausedraw { Command, OffScreen, Report, Window, command_cost, min_allowance }
+import ./helpers { expect_model, highest, new_job, new_screen, rect, unlimited }
+
+test "a window has to be within the screen" {
+  expect Window.new(8, 6, rect(0, 0, 8, 6)).width == 8
+  expect Window.new(8, 6, rect(8, 6, 0, 0)).width == 0
+  expect Window.new(
+    8,
+    6,
+    each(
+      rect(-1, 0, 2, 2),
+      rect(0, -1, 2, 2),
+      rect(7, 0, 2, 2),
+      rect(0, 5, 2, 2),
+      rect(4, 4, -1, 1),
+      rect(4, 4, 1, -1),
+      rect(highest, 0, highest, 1),
+    ),
+  ) fails OffScreen {}
+}
+
+test "an empty list is finished at no cost" {
+  var job = new_job(), pixels = new_screen()
+  expect job.run([], edit pixels, 0) == Report { status: :finished, spent: 0 }
+}
+
+test "too small an allowance starts nothing" {
+  var job = new_job(), pixels = new_screen()
+  report = job.run([:fill(rect(0, 0, 1, 1), 1)], edit pixels, min_allowance - 1)
+  expect report == Report { status: :paused, spent: 0 } and pixels == new_screen()
+}
+
+test "commands that draw nothing are still paid for" {
+  var job = new_job(), pixels = new_screen()
+  commands = List.filled(1000, Command.fill(rect(0, 0, 0, 0), 1))
+  expect job.run(commands, edit pixels, 3 * command_cost).status == :paused
+  expect job.completed == 3
+}
+
+test "a job stops at a refused command, and stays there" {
+  var job = new_job(), pixels = new_screen()
+  commands: List<Command> = [
+    :fill(rect(0, 0, 2, 1), 1),
+    :fill(rect(5, 5, -2, 2), 2),
+    :fill(rect(0, 1, 2, 1), 3),
+  ]
+
+  for _ in 0..2 {
+    expect job.run(commands, edit pixels, unlimited).status == :refused(:negative_size)
+    expect job.completed == 1 and pixels.filter(c => c < 1000) == [1, 1]
+  }
+}
+
+test "any commands and any pauses match the model" (commands: List<Command>, allowances: List<u8>) {
+  expect_model(commands, allowances.map(n => Size(n)))
+}
