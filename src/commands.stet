@@ -9,15 +9,20 @@ pub data Rect { x: i32, y: i32, width: i32, height: i32 }
 // The package gives the bits no meaning, and never blends them.
 pub type Color = u32
 
-pub type Command = fill(Rect, Color)
+pub type Command =
+  | fill(Rect, Color)
+
+  // Copies a rectangle so that its top left lands on the point. The two places may overlap.
+  | copy(Rect, Point)
 
 // Why a command was refused.
-pub type Problem = negative_size
+pub type Problem = negative_size | source_outside
 
 Problem is Shown {
   fn text(self) -> Text {
     match self {
       :negative_size => "a rectangle's width or height is negative"
+      :source_outside => "a copy's source isn't within the window"
     }
   }
 }
@@ -27,6 +32,8 @@ pub fn Rect.right(self) -> Int { Int(@x) + @width }
 pub fn Rect.bottom(self) -> Int { Int(@y) + @height }
 
 pub fn Rect.has_negative_size(self) -> Bool { @width < 0 or @height < 0 }
+
+pub fn Rect.is_empty(self) -> Bool { @width == 0 or @height == 0 }
 
 pub fn Rect.is_within(self, width: Int, height: Int) -> Bool {
   @x >= 0 and @y >= 0 and @right() <= width and @bottom() <= height

@@ -57,4 +57,17 @@ internal inline fn Window.fill_run(
   pixels[start..start + count].fill(color)
 }
 
+// Copies count pixels from one row to another, or within a row.
+internal inline fn Window.copy_run(
+  self,
+  edit pixels: [Color],
+  from_x: Extent,
+  from_y: Extent,
+  x: Extent,
+  y: Extent,
+  count: Extent,
+) {
+  pixels.copy_items(@offset(from_x, from_y), @offset(x, y), count)
+}
+
 fn Window.offset(self, x: Extent, y: Extent) -> Int { (@top + y) * @screen_width + @left + x }

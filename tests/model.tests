@@ -11,12 +11,19 @@ pub fn draw(
 ) -> (List<Color>, Int) {
   var pixels = copy screen
   for index, command in commands {
-    if is_refused(command) { return (pixels, index) }
+    if is_refused(command, window) { return (pixels, index) }
+    before = copy pixels
     for y in 0..Int(window.height) {
       for x in 0..Int(window.width) {
         at = (window.y + y) * screen_width + window.x + x
         match command {
           :fill(area, color) => if rect_covers(area, x, y) { pixels[at] = color }
+          :copy(source, to) => {
+            (from_x, from_y) = (x - to.x + source.x, y - to.y + source.y)
+            if rect_covers(source, from_x, from_y) {
+              pixels[at] = before[(window.y + from_y) * screen_width + window.x + from_x]
+            }
+          }
         }
       }
     }
@@ -25,9 +32,15 @@ pub fn draw(
   (pixels, commands.size)
 }
 
-fn is_refused(command: Command) -> Bool {
+fn is_refused(command: Command, window: Rect) -> Bool {
   match command {
     :fill(area, _) => area.width < 0 or area.height < 0
+    :copy(source, _) => {
+      if source.width <= 0 or source.height <= 0 { return source.width < 0 or source.height < 0 }
+      inside = Rect { ..window, x: 0, y: 0 }
+      (last_x, last_y) = (Int(source.x) + source.width - 1, Int(source.y) + source.height - 1)
+      not rect_covers(inside, source.x, source.y) or not rect_covers(inside, last_x, last_y)
+    }
   }
 }
 

@@ -1,0 +1,58 @@
+// A rectangle that's being copied within its window.
+//
+// The source and the destination may overlap, and there's no buffer to keep the source in. So the
+// copy starts at the side that it's moving toward, and each pixel is read before it's overwritten.
+import ./commands { Color, Point, Rect }
+import ./span { Span }
+import ./window { Extent, Window }
+import ./work { pay, row_cost }
+
+// The sides and the span are the destination's. Its rows from top up to bottom haven't been
+// started.
+pub type Blit {
+  // How far each pixel moves.
+  dx: Int,
+  dy: Int,
+
+  left: Extent,
+  right: Extent,
+  top: Extent,
+  bottom: Extent,
+  span: Span,
+}
+
+// Returns none if nothing of the destination is visible.
+pub fn Blit.start(window: Window, source: Rect, to: Point) -> Blit? {
+  (left, right) = (window.clip_x(to.x), window.clip_x(Int(to.x) + source.width))
+  (top, bottom) = (window.clip_y(to.y), window.clip_y(Int(to.y) + source.height))
+  if left >= right or top >= bottom { return none }
+  Blit {
+    dx: Int(to.x) - source.x,
+    dy: Int(to.y) - source.y,
+    left,
+    right,
+    top,
+    bottom,
+    span: Span {},
+  }
+}
+
+// Copies as much as the budget pays for, and returns whether it finished.
+pub fn Blit.draw(edit self, window: Window, edit pixels: [Color], edit budget: Size) -> Bool {
+  loop {
+    if @span.is_empty() {
+      if @top == @bottom { return true }
+      if not pay(edit budget, row_cost) { return false }
+      y = if @dy > 0 { @bottom - 1 } else { @top }
+      @span = Span { y, left: @left, right: @right }
+      if @dy > 0 { @bottom -= 1 } else { @top += 1 }
+    }
+
+    count = min(@span.right - @span.left, budget)
+    x = if @dx > 0 { @span.right - count } else { @span.left }
+    window.copy_run(edit pixels, x - @dx, @span.y - @dy, x, @span.y, count)
+    if @dx > 0 { @span.right -= count } else { @span.left += count }
+    budget -= count
+    if not @span.is_empty() { return false }
+  }
+}
