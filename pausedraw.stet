@@ -19,6 +19,7 @@ pub type Window = windows.Window
 
 pub const command_cost = work.command_cost
 pub const row_cost = work.row_cost
+pub const line_pixel_cost = work.line_pixel_cost
 
 // The price of the dearest step. A call with at least this allowance always makes progress.
 pub const min_allowance = command_cost

@@ -12,6 +12,9 @@ pub type Color = u32
 pub type Command =
   | fill(Rect, Color)
 
+  // A line one pixel thick, which includes both of its ends.
+  | line(Point, Point, Color)
+
   // Copies a rectangle so that its top left lands on the point. The two places may overlap.
   | copy(Rect, Point)
 

@@ -44,6 +44,16 @@ internal fn Window.clip_x(self, x: Int) -> Extent { x.clamp(0, @width) }
 
 internal fn Window.clip_y(self, y: Int) -> Extent { y.clamp(0, @height) }
 
+internal inline fn Window.set_pixel(
+  self,
+  edit pixels: [Color],
+  x: Extent,
+  y: Extent,
+  color: Color,
+) {
+  pixels[@offset(x, y)] = color
+}
+
 // Sets count pixels of row y, starting at column x.
 internal inline fn Window.fill_run(
   self,

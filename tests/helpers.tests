@@ -16,6 +16,13 @@ pub fn rect(x: Int, y: Int, width: Int, height: Int) -> Rect {
   Rect { x: i32(x), y: i32(y), width: i32(width), height: i32(height) }
 }
 
+// The corners and sides of the whole coordinate range, and a point in the window.
+pub fn far_points() -> List<Point> {
+  xs: List<Int> = [lowest, lowest + 7, 4, highest]
+  ys: List<Int> = [lowest, 3, highest - 5, highest]
+  xs.flat_map(x => ys.map(y => point(x, y)))
+}
+
 pub fn new_job(window: Rect = area) -> Job {
   Job.new(Window.new(screen_width, screen_height, window))
 }

@@ -1,6 +1,6 @@
 // The plain version. It follows README.md's words, asks of each pixel in turn what a command does
 // to it, and shares no code with the package.
-import pausedraw { Color, Command, Rect }
+import pausedraw { Color, Command, Point, Rect }
 
 // Returns the screen after the commands, and how many of them come before the first refused one.
 pub fn draw(
@@ -18,6 +18,7 @@ pub fn draw(
         at = (window.y + y) * screen_width + window.x + x
         match command {
           :fill(area, color) => if rect_covers(area, x, y) { pixels[at] = color }
+          :line(from, to, color) => if line_covers(from, to, x, y) { pixels[at] = color }
           :copy(source, to) => {
             (from_x, from_y) = (x - to.x + source.x, y - to.y + source.y)
             if rect_covers(source, from_x, from_y) {
@@ -35,6 +36,7 @@ pub fn draw(
 fn is_refused(command: Command, window: Rect) -> Bool {
   match command {
     :fill(area, _) => area.width < 0 or area.height < 0
+    :line(_, _, _) => false
     :copy(source, _) => {
       if source.width <= 0 or source.height <= 0 { return source.width < 0 or source.height < 0 }
       inside = Rect { ..window, x: 0, y: 0 }
@@ -46,4 +48,17 @@ fn is_refused(command: Command, window: Rect) -> Bool {
 
 fn rect_covers(area: Rect, x: Int, y: Int) -> Bool {
   0 <= x - area.x < area.width and 0 <= y - area.y < area.height
+}
+
+// Whether the pixel is between the ends, and within half a pixel of the true line, measured across
+// its longer axis. A pixel that's exactly half a pixel away counts if it's below or to the right.
+fn line_covers(from: Point, to: Point, x: Int, y: Int) -> Bool {
+  if not (min(from.x, to.x) <= x <= max(from.x, to.x)) { return false }
+  if not (min(from.y, to.y) <= y <= max(from.y, to.y)) { return false }
+  if from == to { return true }
+  (dx, dy) = (i128(to.x) - from.x, i128(to.y) - from.y)
+  length = max(dx.abs(), dy.abs())
+  cross = (y - from.y) * dx - (x - from.x) * dy
+  miss_times_length = if dx.abs() >= dy.abs() { cross * dx.sign() } else { -cross * dy.sign() }
+  -length < 2 * miss_times_length <= length
 }

@@ -1,0 +1,40 @@
+// An edge's position, as it's followed one step at a time without rounding error. After t steps it
+// has moved by (shift * t + bias) / length, rounded down.
+
+// The difference between two coordinates.
+pub type Shift = Int where -(1 << 32) < it < 1 << 32
+
+// The exact position is position + fraction / length, and a step adds whole_step +
+// fraction_step / length.
+pub type Edge {
+  pub readonly position: Int,
+  whole_step: Shift,
+  fraction: u32,
+  fraction_step: u32,
+  length: u32,
+}
+
+// Returns the edge as it is after some steps. It jumps there, so that clipping costs the same
+// however far away the edge starts.
+pub fn Edge.after(steps: Shift, origin: i32, shift: Shift, length: Shift, bias: Shift) -> Edge {
+  require 0 <= steps <= length, length > 0
+
+  // The product can take 65 bits.
+  travel = i128(shift) * steps + bias
+  moved = travel.floor_div(length)
+  whole_step = shift.floor_div(length)
+  Edge {
+    position: origin + Int(moved),
+    whole_step,
+    fraction: u32(travel - moved * length),
+    fraction_step: u32(shift - whole_step * length),
+    length: u32(length),
+  }
+}
+
+pub inline fn Edge.step(edit self) {
+  fraction = Int(@fraction) + @fraction_step
+  carries = fraction >= @length
+  @position += @whole_step + Int(carries)
+  @fraction = u32(if carries { fraction - @length } else { fraction })
+}

@@ -1,0 +1,73 @@
+// A line that's being drawn. It has one pixel for each position along its longer axis, and an edge
+// gives that pixel's position across the axis.
+import ./commands { Color, Point }
+import ./edge { Edge, Shift }
+import ./window { Extent, Window }
+import ./work { line_pixel_cost, pay }
+
+// The positions from along up to end haven't been drawn. A steep line runs along y.
+pub type Line { color: Color, is_steep: Bool, along: Extent, end: Extent, across: Edge }
+
+// Returns none if it's plain that nothing of the line is visible.
+pub fn Line.start(window: Window, from: Point, to: Point, color: Color) -> Line? {
+  is_steep = (Int(to.y) - from.y).abs() > (Int(to.x) - from.x).abs()
+
+  // From here on x is the longer axis, and the line runs toward greater x whichever end came first.
+  (a, b) = if is_steep { (transposed(from), transposed(to)) } else { (from, to) }
+  (width, height) = if is_steep {
+    (window.height, window.width)
+  } else {
+    (window.width, window.height)
+  }
+
+  (first, last) = if a.x <= b.x { (a, b) } else { (b, a) }
+  if max(first.y, last.y) < 0 or min(first.y, last.y) >= height { return none }
+
+  // A line of one pixel never takes a step, so any length will do for it.
+  length = max(Int(last.x) - first.x, 1)
+  shift = Int(last.y) - first.y
+
+  // A bias of half a pixel rounds to the nearest.
+  bias = length / 2
+  hidden = steps_to_enter(first.y, height, shift, length, bias)
+  end = min(Int(last.x) + 1, width)
+  if end <= 0 or hidden >= end - first.x { return none }
+  along = max(first.x + hidden, 0)
+  Line {
+    color,
+    is_steep,
+    along,
+    end,
+    across: Edge.after(along - first.x, first.y, shift, length, bias),
+  }
+}
+
+fn transposed(point: Point) -> Point { Point { x: point.y, y: point.x } }
+
+// Returns how many steps an edge takes to reach the range 0..size. If it starts outside that range,
+// it has to be heading toward it.
+fn steps_to_enter(origin: i32, size: Extent, shift: Shift, length: Shift, bias: Shift) -> Int {
+  if origin < 0 {
+    (-Int(origin) * length - bias).ceil_div(shift)
+  } else if origin >= size {
+    ((origin - size) * length + bias) / -shift + 1
+  } else {
+    0
+  }
+}
+
+// Draws as much as the budget pays for, and returns whether it finished.
+pub fn Line.draw(edit self, window: Window, edit pixels: [Color], edit budget: Size) -> Bool {
+  breadth = if @is_steep { window.width } else { window.height }
+
+  // A line that has left the window never comes back.
+  while @along < @end and 0 <= @across.position < breadth {
+    if not pay(edit budget, line_pixel_cost) { return false }
+    (x, y) = if @is_steep { (@across.position, @along) } else { (@along, @across.position) }
+    window.set_pixel(edit pixels, x, y, @color)
+    @along += 1
+    @across.step()
+  }
+
+  true
+}
