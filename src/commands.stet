@@ -15,6 +15,9 @@ pub type Command =
   // A line one pixel thick, which includes both of its ends.
   | line(Point, Point, Color)
 
+  // Covers the pixels whose centers are inside it. The corners may come in any order.
+  | triangle(Point, Point, Point, Color)
+
   // Copies a rectangle so that its top left lands on the point. The two places may overlap.
   | copy(Rect, Point)
 

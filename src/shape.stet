@@ -3,15 +3,16 @@ import ./blit { Blit }
 import ./commands { Color, Command, Problem }
 import ./fill { Fill }
 import ./line { Line }
+import ./triangle { Triangle }
 import ./window { Window }
 
-pub type Shape = fill(Fill) | line(Line) | blit(Blit)
+pub type Shape = fill(Fill) | line(Line) | triangle(Triangle) | blit(Blit)
 
 // Returns why the command can't be run in this window, if it can't.
 pub fn problem_with(command: Command, window: Window) -> Problem? {
   match command {
     :fill(area, _) => if area.has_negative_size() { :negative_size } else { none }
-    :line(_, _, _) => none
+    :line(_, _, _) | :triangle(_, _, _, _) => none
     :copy(source, _) => {
       if source.has_negative_size() { return :negative_size }
       if source.is_empty() or source.is_within(window.width, window.height) { return none }
@@ -25,6 +26,7 @@ pub fn Shape.start(command: Command, window: Window) -> Shape? {
   match command {
     :fill(area, color) => :fill(try Fill.start(window, area, color))
     :line(from, to, color) => :line(try Line.start(window, from, to, color))
+    :triangle(a, b, c, color) => :triangle(try Triangle.start(window, a, b, c, color))
     :copy(source, to) => :blit(try Blit.start(window, source, to))
   }
 }
@@ -34,6 +36,7 @@ pub fn Shape.draw(edit self, window: Window, edit pixels: [Color], edit budget: 
   match edit self {
     :fill(fill) => fill.draw(window, edit pixels, edit budget)
     :line(line) => line.draw(window, edit pixels, edit budget)
+    :triangle(triangle) => triangle.draw(window, edit pixels, edit budget)
     :blit(blit) => blit.draw(window, edit pixels, edit budget)
   }
 }

@@ -19,6 +19,7 @@ pub fn draw(
         match command {
           :fill(area, color) => if rect_covers(area, x, y) { pixels[at] = color }
           :line(from, to, color) => if line_covers(from, to, x, y) { pixels[at] = color }
+          :triangle(a, b, c, color) => if triangle_covers(a, b, c, x, y) { pixels[at] = color }
           :copy(source, to) => {
             (from_x, from_y) = (x - to.x + source.x, y - to.y + source.y)
             if rect_covers(source, from_x, from_y) {
@@ -36,7 +37,7 @@ pub fn draw(
 fn is_refused(command: Command, window: Rect) -> Bool {
   match command {
     :fill(area, _) => area.width < 0 or area.height < 0
-    :line(_, _, _) => false
+    :line(_, _, _) | :triangle(_, _, _, _) => false
     :copy(source, _) => {
       if source.width <= 0 or source.height <= 0 { return source.width < 0 or source.height < 0 }
       inside = Rect { ..window, x: 0, y: 0 }
@@ -61,4 +62,17 @@ fn line_covers(from: Point, to: Point, x: Int, y: Int) -> Bool {
   cross = (y - from.y) * dx - (x - from.x) * dy
   miss_times_length = if dx.abs() >= dy.abs() { cross * dx.sign() } else { -cross * dy.sign() }
   -length < 2 * miss_times_length <= length
+}
+
+// Whether the pixel's center is on the same side of all three edges.
+fn triangle_covers(a: Point, b: Point, c: Point, x: Int, y: Int) -> Bool {
+  turn = side(a, b, x, y)
+  turn != 0 and side(b, c, x, y) == turn and side(c, a, x, y) == turn
+}
+
+// A center that's exactly on the edge counts as being a hair to its right.
+fn side(from: Point, to: Point, x: Int, y: Int) -> i128 {
+  (dx, dy) = (i128(to.x) - from.x, i128(to.y) - from.y)
+  cross = (2 * (x - from.x) + 1) * dy - (2 * (y - from.y) + 1) * dx
+  if cross != 0 { cross.sign() } else { dy.sign() }
 }

@@ -1,0 +1,69 @@
+// A triangle that's being filled, from the top down. Each row lies between the long edge, which
+// runs from the top corner to the bottom one, and one of the two short edges.
+import ./commands { Color, Point }
+import ./edge { Edge }
+import ./span { Span }
+import ./window { Extent, Window }
+import ./work { pay, row_cost }
+
+// The rows from top up to bottom haven't been started, and long and short are at the first of them.
+// lower waits at the middle corner's row, where it takes over from short.
+pub type Triangle {
+  color: Color,
+  top: Extent,
+  middle: Extent,
+  bottom: Extent,
+  long: Edge,
+  short: Edge,
+  lower: Edge,
+  span: Span,
+}
+
+// Returns none if it's plain that nothing of the triangle is visible.
+pub fn Triangle.start(window: Window, p: Point, q: Point, r: Point, color: Color) -> Triangle? {
+  if max(p.x, max(q.x, r.x)) <= 0 or min(p.x, min(q.x, r.x)) >= window.width { return none }
+  (a, b, c) = from_top_down(p, q, r)
+  (top, middle, bottom) = (window.clip_y(a.y), window.clip_y(b.y), window.clip_y(c.y))
+  if top == bottom { return none }
+
+  long = edge_at(a, c, top)
+  short = if top < middle { edge_at(a, b, top) } else { edge_at(b, c, top) }
+  lower = if top < middle < bottom { edge_at(b, c, middle) } else { short }
+  Triangle { color, top, middle, bottom, long, short, lower, span: Span {} }
+}
+
+fn from_top_down(p: Point, q: Point, r: Point) -> (Point, Point, Point) {
+  (high, low) = if p.y <= q.y { (p, q) } else { (q, p) }
+  if r.y < high.y { (r, high, low) } else if r.y < low.y { (high, r, low) } else { (high, low, r) }
+}
+
+// Returns the edge at row y. Its position is the first column whose center is on or to the right of
+// it, so a center that's exactly on an edge belongs to the triangle on its right.
+fn edge_at(from: Point, to: Point, y: Extent) -> Edge {
+  require from.y <= y < to.y
+
+  (shift, length) = (Int(to.x) - from.x, Int(to.y) - from.y)
+
+  // The row's centers are half a step down, which adds shift / 2. The rest rounds to the nearest
+  // column, with a tie going left.
+  Edge.after(y - from.y, from.x, shift, length, bias: (shift + length - 1) >> 1)
+}
+
+// Draws as much as the budget pays for, and returns whether it finished.
+pub fn Triangle.draw(edit self, window: Window, edit pixels: [Color], edit budget: Size) -> Bool {
+  loop {
+    if @span.is_empty() {
+      if @top == @bottom { return true }
+      if not pay(edit budget, row_cost) { return false }
+      if @top == @middle { @short = @lower }
+      (one, other) = (window.clip_x(@long.position), window.clip_x(@short.position))
+      @span = Span { y: @top, left: min(one, other), right: max(one, other) }
+      @top += 1
+      @long.step()
+      @short.step()
+    }
+
+    @span.paint(window, edit pixels, @color, edit budget)
+    if not @span.is_empty() { return false }
+  }
+}
