@@ -12,7 +12,7 @@ pub type Edge {
   fraction: u32,
   fraction_step: u32,
   length: u32,
-}
+} where fraction < length, fraction_step < length
 
 // Returns the edge as it is after some steps. It jumps there, so that clipping costs the same
 // however far away the edge starts.

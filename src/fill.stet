@@ -16,7 +16,7 @@ pub fn Fill.start(window: Window, area: Rect, color: Color) -> Fill? {
 }
 
 // Draws as much as the budget pays for, and returns whether it finished.
-pub fn Fill.draw(edit self, window: Window, edit pixels: [Color], edit budget: Size) -> Bool {
+pub simd fn Fill.draw(edit self, window: Window, edit pixels: [Color], edit budget: Size) -> Bool {
   loop {
     if @span.is_empty() {
       if @top == @bottom { return true }

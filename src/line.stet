@@ -3,7 +3,7 @@
 import ./commands { Color, Point }
 import ./edge { Edge, Shift }
 import ./window { Extent, Window }
-import ./work { line_pixel_cost, pay }
+import ./work { line_pixel_cost }
 
 // The positions from along up to end haven't been drawn. A steep line runs along y.
 pub type Line { color: Color, is_steep: Bool, along: Extent, end: Extent, across: Edge }
@@ -60,14 +60,17 @@ fn steps_to_enter(origin: i32, size: Extent, shift: Shift, length: Shift, bias: 
 pub fn Line.draw(edit self, window: Window, edit pixels: [Color], edit budget: Size) -> Bool {
   breadth = if @is_steep { window.width } else { window.height }
 
+  start = @along
+  stop = min(@end, start + budget / line_pixel_cost)
+
   // A line that has left the window never comes back.
-  while @along < @end and 0 <= @across.position < breadth {
-    if not pay(edit budget, line_pixel_cost) { return false }
+  while @along < stop and 0 <= @across.position < breadth {
     (x, y) = if @is_steep { (@across.position, @along) } else { (@along, @across.position) }
     window.set_pixel(edit pixels, x, y, @color)
     @along += 1
     @across.step()
   }
 
-  true
+  budget -= (@along - start) * line_pixel_cost
+  @along == @end or not (0 <= @across.position < breadth)
 }

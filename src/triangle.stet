@@ -50,7 +50,12 @@ fn edge_at(from: Point, to: Point, y: Extent) -> Edge {
 }
 
 // Draws as much as the budget pays for, and returns whether it finished.
-pub fn Triangle.draw(edit self, window: Window, edit pixels: [Color], edit budget: Size) -> Bool {
+pub simd fn Triangle.draw(
+  edit self,
+  window: Window,
+  edit pixels: [Color],
+  edit budget: Size,
+) -> Bool {
   loop {
     if @span.is_empty() {
       if @top == @bottom { return true }

@@ -64,7 +64,27 @@ internal inline fn Window.fill_run(
   color: Color,
 ) {
   start = @offset(x, y)
-  pixels[start..start + count].fill(color)
+  fill_pixels(edit pixels[start..start + count], color)
+}
+
+// Most runs are short, so this ends with a store that overlaps the one before, and not with a loop
+// over the last few pixels.
+inline fn fill_pixels(edit run: [Color], color: Color) {
+  size = run.size
+  if size >= 8 {
+    for at in 0..size - 8 by 8 {
+      for k in 0..8 { run[at + k] = color }
+    }
+
+    for k in 0..8 { run[size - 8 + k] = color }
+  } else if size >= 4 {
+    for k in 0..4 { run[k] = color }
+    for k in 0..4 { run[size - 4 + k] = color }
+  } else if size >= 1 {
+    run[0] = color
+    run[size / 2] = color
+    run[size - 1] = color
+  }
 }
 
 // Copies count pixels from one row to another, or within a row.

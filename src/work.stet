@@ -5,7 +5,7 @@
 pub const command_cost = 64
 
 // Moving to a row of a shape, even if none of that row is visible.
-pub const row_cost = 8
+pub const row_cost = 16
 
 // One visible pixel of a line, which may be in a new row each time.
 pub const line_pixel_cost = 8

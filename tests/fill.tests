@@ -38,3 +38,10 @@ test "fills at the ends of the range" {
     }
   }
 }
+
+test "a run of any length is filled exactly" {
+  for size in 0..=40 {
+    expect picture(42, 1, [:fill(rect(1, 0, size, 1), 1)])
+      == [".{"1".repeat(size)}".pad_end(42, '.')]
+  }
+}
