@@ -3,6 +3,9 @@
 
 pub module
 
+// This covers the modules in src/ too, so no list of commands can crash the server.
+must not panic
+
 import ./src/commands as requests
 import ./src/shape { Shape, problem_with }
 import ./src/window as windows
@@ -40,6 +43,7 @@ pub type Job {
   // What's left of the next command, if it has been started.
   shape: Shape? = none,
 }
+  claim if @shape is some(shape) { shape.fits(@window) and @completed < 1 << 56 }
 
 pub fn Job.new(window: Window) -> Job { Job { window } }
 
@@ -48,8 +52,10 @@ pub fn Job.new(window: Window) -> Job { Job { window } }
 pub fn Job.run(edit self, commands: [Command], edit pixels: [Color], allowance: Size) -> Report {
   require pixels.size >= @window.screen_size()
 
-  tested claim result.spent <= allowance
-  tested claim if result.status is :paused { allowance - result.spent < min_allowance }
+  claim never allocates
+  claim never frees
+  claim result.spent <= allowance
+  claim if result.status is :paused { allowance - result.spent < min_allowance }
 
   var budget = allowance
   status = @advance(commands, edit pixels, edit budget)
@@ -57,6 +63,10 @@ pub fn Job.run(edit self, commands: [Command], edit pixels: [Color], allowance: 
 }
 
 fn Job.advance(edit self, commands: [Command], edit pixels: [Color], edit budget: Size) -> Status {
+  proved require pixels.size >= @window.screen_size()
+  claim budget <= old budget
+  claim if result is :paused { budget < min_allowance }
+
   loop {
     if @shape is none {
       command = commands.get(@completed) else return :finished

@@ -23,6 +23,9 @@ pub type Blit {
 
 // Returns none if nothing of the destination is visible.
 pub fn Blit.start(window: Window, source: Rect, to: Point) -> Blit? {
+  proved require source.is_empty() or source.is_within(window.width, window.height)
+  claim if result is some(blit) { blit.fits(window) }
+
   (left, right) = (window.clip_x(to.x), window.clip_x(Int(to.x) + source.width))
   (top, bottom) = (window.clip_y(to.y), window.clip_y(Int(to.y) + source.height))
   if left >= right or top >= bottom { return none }
@@ -39,7 +42,13 @@ pub fn Blit.start(window: Window, source: Rect, to: Point) -> Blit? {
 
 // Copies as much as the budget pays for, and returns whether it finished.
 pub fn Blit.draw(edit self, window: Window, edit pixels: [Color], edit budget: Size) -> Bool {
+  proved require @fits(window) and pixels.size >= window.screen_size()
+  claim @fits(window) and budget <= old budget
+  claim result or budget < row_cost
+
   loop {
+    invariant @fits(window) and budget <= old budget
+
     if @span.is_empty() {
       if @top == @bottom { return true }
       if not pay(edit budget, row_cost) { return false }
@@ -55,4 +64,17 @@ pub fn Blit.draw(edit self, window: Window, edit pixels: [Color], edit budget: S
     budget -= count
     if not @span.is_empty() { return false }
   }
+}
+
+// Whether the destination and the source are both within the window.
+pub spec fn Blit.fits(self, window: Window) -> Bool {
+  @left < @right <= window.width
+    and @top <= @bottom <= window.height
+    and @span.fits(window)
+    and 0 <= @left - @dx
+    and @right - @dx <= window.width
+    and 0 <= @top - @dy
+    and @bottom - @dy <= window.height
+    and (@span.is_empty()
+      or (@left <= @span.left and @span.right <= @right and 0 <= @span.y - @dy < window.height))
 }

@@ -18,6 +18,7 @@ pub type Edge {
 // however far away the edge starts.
 pub fn Edge.after(steps: Shift, origin: i32, shift: Shift, length: Shift, bias: Shift) -> Edge {
   require 0 <= steps <= length, length > 0
+  claim every more in 0..=length { result.can_take(more) }
 
   // The product can take 65 bits.
   travel = i128(shift) * steps + bias
@@ -33,8 +34,15 @@ pub fn Edge.after(steps: Shift, origin: i32, shift: Shift, length: Shift, bias: 
 }
 
 pub inline fn Edge.step(edit self) {
+  proved require @can_take(1)
+
   fraction = Int(@fraction) + @fraction_step
   carries = fraction >= @length
   @position += @whole_step + Int(carries)
   @fraction = u32(if carries { fraction - @length } else { fraction })
+}
+
+// Whether the position is sure not to overflow in that many more steps.
+pub spec fn Edge.can_take(self, steps: Int) -> Bool {
+  @position.abs() + steps * (@whole_step.abs() + 1) <= 1 << 40
 }

@@ -9,6 +9,8 @@ pub type Fill { color: Color, left: Extent, right: Extent, top: Extent, bottom: 
 
 // Returns none if nothing of it is visible.
 pub fn Fill.start(window: Window, area: Rect, color: Color) -> Fill? {
+  claim if result is some(fill) { fill.fits(window) }
+
   (left, right) = (window.clip_x(area.x), window.clip_x(area.right()))
   (top, bottom) = (window.clip_y(area.y), window.clip_y(area.bottom()))
   if left >= right or top >= bottom { return none }
@@ -17,7 +19,13 @@ pub fn Fill.start(window: Window, area: Rect, color: Color) -> Fill? {
 
 // Draws as much as the budget pays for, and returns whether it finished.
 pub simd fn Fill.draw(edit self, window: Window, edit pixels: [Color], edit budget: Size) -> Bool {
+  proved require @fits(window) and pixels.size >= window.screen_size()
+  claim @fits(window) and budget <= old budget
+  claim result or budget < row_cost
+
   loop {
+    invariant @fits(window) and budget <= old budget
+
     if @span.is_empty() {
       if @top == @bottom { return true }
       if not pay(edit budget, row_cost) { return false }
@@ -28,4 +36,8 @@ pub simd fn Fill.draw(edit self, window: Window, edit pixels: [Color], edit budg
     @span.paint(window, edit pixels, @color, edit budget)
     if not @span.is_empty() { return false }
   }
+}
+
+pub spec fn Fill.fits(self, window: Window) -> Bool {
+  @left < @right <= window.width and @top <= @bottom <= window.height and @span.fits(window)
 }

@@ -10,6 +10,8 @@ pub type Line { color: Color, is_steep: Bool, along: Extent, end: Extent, across
 
 // Returns none if it's plain that nothing of the line is visible.
 pub fn Line.start(window: Window, from: Point, to: Point, color: Color) -> Line? {
+  claim if result is some(line) { line.fits(window) }
+
   is_steep = (Int(to.y) - from.y).abs() > (Int(to.x) - from.x).abs()
 
   // From here on x is the longer axis, and the line runs toward greater x whichever end came first.
@@ -47,6 +49,10 @@ fn transposed(point: Point) -> Point { Point { x: point.y, y: point.x } }
 // Returns how many steps an edge takes to reach the range 0..size. If it starts outside that range,
 // it has to be heading toward it.
 fn steps_to_enter(origin: i32, size: Extent, shift: Shift, length: Shift, bias: Shift) -> Int {
+  require length > 0, 0 <= bias < length
+  require origin >= 0 or shift > 0, origin < size or shift < 0
+  claim result >= 0
+
   if origin < 0 {
     (-Int(origin) * length - bias).ceil_div(shift)
   } else if origin >= size {
@@ -58,6 +64,10 @@ fn steps_to_enter(origin: i32, size: Extent, shift: Shift, length: Shift, bias: 
 
 // Draws as much as the budget pays for, and returns whether it finished.
 pub fn Line.draw(edit self, window: Window, edit pixels: [Color], edit budget: Size) -> Bool {
+  proved require @fits(window) and pixels.size >= window.screen_size()
+  claim @fits(window) and budget <= old budget
+  claim result or budget < line_pixel_cost
+
   breadth = if @is_steep { window.width } else { window.height }
 
   start = @along
@@ -73,4 +83,9 @@ pub fn Line.draw(edit self, window: Window, edit pixels: [Color], edit budget: S
 
   budget -= (@along - start) * line_pixel_cost
   @along == @end or not (0 <= @across.position < breadth)
+}
+
+// The other axis is tested as each pixel is drawn.
+pub spec fn Line.fits(self, window: Window) -> Bool {
+  @along <= @end <= if @is_steep { window.height } else { window.width }
 }

@@ -5,6 +5,7 @@ import ./fill { Fill }
 import ./line { Line }
 import ./triangle { Triangle }
 import ./window { Window }
+import ./work { command_cost }
 
 pub type Shape = fill(Fill) | line(Line) | triangle(Triangle) | blit(Blit)
 
@@ -23,6 +24,9 @@ pub fn problem_with(command: Command, window: Window) -> Problem? {
 
 // Takes a command that has no problem. Returns none if there's nothing to draw.
 pub fn Shape.start(command: Command, window: Window) -> Shape? {
+  proved require problem_with(command, window) is none
+  claim if result is some(shape) { shape.fits(window) }
+
   match command {
     :fill(area, color) => :fill(try Fill.start(window, area, color))
     :line(from, to, color) => :line(try Line.start(window, from, to, color))
@@ -33,10 +37,24 @@ pub fn Shape.start(command: Command, window: Window) -> Shape? {
 
 // Draws as much as the budget pays for, and returns whether it finished.
 pub fn Shape.draw(edit self, window: Window, edit pixels: [Color], edit budget: Size) -> Bool {
+  proved require @fits(window) and pixels.size >= window.screen_size()
+  claim @fits(window) and budget <= old budget
+  claim result or budget < command_cost
+
   match edit self {
     :fill(fill) => fill.draw(window, edit pixels, edit budget)
     :line(line) => line.draw(window, edit pixels, edit budget)
     :triangle(triangle) => triangle.draw(window, edit pixels, edit budget)
     :blit(blit) => blit.draw(window, edit pixels, edit budget)
+  }
+}
+
+// Whether all that's left of the shape is within the window.
+pub spec fn Shape.fits(self, window: Window) -> Bool {
+  match self {
+    :fill(fill) => fill.fits(window)
+    :line(line) => line.fits(window)
+    :triangle(triangle) => triangle.fits(window)
+    :blit(blit) => blit.fits(window)
   }
 }

@@ -14,8 +14,14 @@ pub inline fn Span.paint(
   color: Color,
   edit budget: Size,
 ) {
+  proved require @fits(window) and pixels.size >= window.screen_size()
+
   count = min(@right - @left, budget)
   window.fill_run(edit pixels, @left, @y, count, color)
   @left += count
   budget -= count
+}
+
+pub spec fn Span.fits(self, window: Window) -> Bool {
+  @left <= @right <= window.width and @y < window.height
 }

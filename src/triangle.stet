@@ -21,6 +21,8 @@ pub type Triangle {
 
 // Returns none if it's plain that nothing of the triangle is visible.
 pub fn Triangle.start(window: Window, p: Point, q: Point, r: Point, color: Color) -> Triangle? {
+  claim if result is some(triangle) { triangle.fits(window) }
+
   if max(p.x, max(q.x, r.x)) <= 0 or min(p.x, min(q.x, r.x)) >= window.width { return none }
   (a, b, c) = from_top_down(p, q, r)
   (top, middle, bottom) = (window.clip_y(a.y), window.clip_y(b.y), window.clip_y(c.y))
@@ -41,6 +43,7 @@ fn from_top_down(p: Point, q: Point, r: Point) -> (Point, Point, Point) {
 // it, so a center that's exactly on an edge belongs to the triangle on its right.
 fn edge_at(from: Point, to: Point, y: Extent) -> Edge {
   require from.y <= y < to.y
+  claim every steps in 0..=to.y - y { result.can_take(steps) }
 
   (shift, length) = (Int(to.x) - from.x, Int(to.y) - from.y)
 
@@ -56,7 +59,13 @@ pub simd fn Triangle.draw(
   edit pixels: [Color],
   edit budget: Size,
 ) -> Bool {
+  proved require @fits(window) and pixels.size >= window.screen_size()
+  claim @fits(window) and budget <= old budget
+  claim result or budget < row_cost
+
   loop {
+    invariant @fits(window) and budget <= old budget
+
     if @span.is_empty() {
       if @top == @bottom { return true }
       if not pay(edit budget, row_cost) { return false }
@@ -71,4 +80,16 @@ pub simd fn Triangle.draw(
     @span.paint(window, edit pixels, @color, edit budget)
     if not @span.is_empty() { return false }
   }
+}
+
+pub spec fn Triangle.fits(self, window: Window) -> Bool {
+  @top <= @bottom <= window.height
+    and @middle <= @bottom
+    and @span.fits(window)
+    and @long.can_take(@bottom - @top)
+    and if @top <= @middle {
+      @short.can_take(@middle - @top) and @lower.can_take(@bottom - @middle)
+    } else {
+      @short.can_take(@bottom - @top)
+    }
 }

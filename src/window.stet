@@ -51,6 +51,8 @@ internal inline fn Window.set_pixel(
   y: Extent,
   color: Color,
 ) {
+  proved require @has_run(x, y, 1) and pixels.size >= @screen_size()
+
   pixels[@offset(x, y)] = color
 }
 
@@ -63,6 +65,8 @@ internal inline fn Window.fill_run(
   count: Extent,
   color: Color,
 ) {
+  proved require @has_run(x, y, count) and pixels.size >= @screen_size()
+
   start = @offset(x, y)
   fill_pixels(edit pixels[start..start + count], color)
 }
@@ -97,7 +101,20 @@ internal inline fn Window.copy_run(
   y: Extent,
   count: Extent,
 ) {
+  proved require @has_run(from_x, from_y, count) and @has_run(x, y, count)
+  proved require pixels.size >= @screen_size()
+
   pixels.copy_items(@offset(from_x, from_y), @offset(x, y), count)
 }
 
-fn Window.offset(self, x: Extent, y: Extent) -> Int { (@top + y) * @screen_width + @left + x }
+fn Window.offset(self, x: Extent, y: Extent) -> Int {
+  proved require @has_run(x, y, 0)
+  claim 0 <= result and result + (@width - x) <= @screen_size()
+
+  (@top + y) * @screen_width + @left + x
+}
+
+// Whether count pixels of row y, starting at column x, are all in the window.
+internal spec fn Window.has_run(self, x: Int, y: Int, count: Int) -> Bool {
+  0 <= x and x + count <= @width and 0 <= y < @height
+}
