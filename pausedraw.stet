@@ -45,13 +45,18 @@ pub type Job {
 }
   claim if @shape is some(shape) { shape.fits(@window) and @completed < 1 << 56 }
 
-pub fn Job.new(window: Window) -> Job { Job { window } }
+pub fn Job.new(window: Window) -> Job {
+  claim result.window == window and result.completed == 0
+
+  Job { window }
+}
 
 // Draws from where the last call stopped, until the list ends, a command is refused or the next
 // step would exceed the allowance. Pass the same list each time, and the whole screen's pixels.
 pub fn Job.run(edit self, commands: [Command], edit pixels: [Color], allowance: Size) -> Report {
   require pixels.size >= @window.screen_size()
 
+  claim @window == old @window and @window.same_outside(old pixels, pixels)
   claim never allocates
   claim never frees
   claim result.spent <= allowance
@@ -64,10 +69,13 @@ pub fn Job.run(edit self, commands: [Command], edit pixels: [Color], allowance: 
 
 fn Job.advance(edit self, commands: [Command], edit pixels: [Color], edit budget: Size) -> Status {
   proved require pixels.size >= @window.screen_size()
+  claim @window == old @window and @window.same_outside(old pixels, pixels)
   claim budget <= old budget
   claim if result is :paused { budget < min_allowance }
 
   loop {
+    invariant @window == old @window and @window.same_outside(old pixels, pixels)
+
     if @shape is none {
       command = commands.get(@completed) else return :finished
       if not pay(edit budget, command_cost) { return :paused }

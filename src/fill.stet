@@ -21,10 +21,12 @@ pub fn Fill.start(window: Window, area: Rect, color: Color) -> Fill? {
 pub simd fn Fill.draw(edit self, window: Window, edit pixels: [Color], edit budget: Size) -> Bool {
   proved require @fits(window) and pixels.size >= window.screen_size()
   claim @fits(window) and budget <= old budget
+  claim window.same_outside(old pixels, pixels)
   claim result or budget < row_cost
 
   loop {
     invariant @fits(window) and budget <= old budget
+    invariant window.same_outside(old pixels, pixels)
 
     if @span.is_empty() {
       if @top == @bottom { return true }

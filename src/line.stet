@@ -66,6 +66,7 @@ fn steps_to_enter(origin: i32, size: Extent, shift: Shift, length: Shift, bias: 
 pub fn Line.draw(edit self, window: Window, edit pixels: [Color], edit budget: Size) -> Bool {
   proved require @fits(window) and pixels.size >= window.screen_size()
   claim @fits(window) and budget <= old budget
+  claim window.same_outside(old pixels, pixels)
   claim result or budget < line_pixel_cost
 
   breadth = if @is_steep { window.width } else { window.height }
@@ -75,6 +76,8 @@ pub fn Line.draw(edit self, window: Window, edit pixels: [Color], edit budget: S
 
   // A line that has left the window never comes back.
   while @along < stop and 0 <= @across.position < breadth {
+    invariant window.same_outside(old pixels, pixels)
+
     (x, y) = if @is_steep { (@across.position, @along) } else { (@along, @across.position) }
     window.set_pixel(edit pixels, x, y, @color)
     @along += 1

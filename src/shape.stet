@@ -39,6 +39,7 @@ pub fn Shape.start(command: Command, window: Window) -> Shape? {
 pub fn Shape.draw(edit self, window: Window, edit pixels: [Color], edit budget: Size) -> Bool {
   proved require @fits(window) and pixels.size >= window.screen_size()
   claim @fits(window) and budget <= old budget
+  claim window.same_outside(old pixels, pixels)
   claim result or budget < command_cost
 
   match edit self {

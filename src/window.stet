@@ -23,6 +23,17 @@ OffScreen is Shown {
 // in screen_width.
 pub fn Window.new(screen_width: Extent, screen_height: Extent, area: Rect) -> Window
     fails OffScreen {
+  claim succeeds
+    == (0 <= area.x <= area.x + area.width <= screen_width
+      and 0 <= area.y <= area.y + area.height <= screen_height)
+  claim if succeeds {
+    (result.screen_width, result.screen_height) == (screen_width, screen_height)
+      and result.left == area.x
+      and result.top == area.y
+      and result.width == area.width
+      and result.height == area.height
+  }
+
   if area.has_negative_size() or not area.is_within(screen_width, screen_height) {
     fail OffScreen {}
   }
@@ -52,6 +63,7 @@ internal inline fn Window.set_pixel(
   color: Color,
 ) {
   proved require @has_run(x, y, 1) and pixels.size >= @screen_size()
+  claim @same_outside(old pixels, pixels)
 
   pixels[@offset(x, y)] = color
 }
@@ -66,6 +78,7 @@ internal inline fn Window.fill_run(
   color: Color,
 ) {
   proved require @has_run(x, y, count) and pixels.size >= @screen_size()
+  claim @same_outside(old pixels, pixels)
 
   start = @offset(x, y)
   fill_pixels(edit pixels[start..start + count], color)
@@ -103,6 +116,7 @@ internal inline fn Window.copy_run(
 ) {
   proved require @has_run(from_x, from_y, count) and @has_run(x, y, count)
   proved require pixels.size >= @screen_size()
+  claim @same_outside(old pixels, pixels)
 
   pixels.copy_items(@offset(from_x, from_y), @offset(x, y), count)
 }
@@ -110,6 +124,7 @@ internal inline fn Window.copy_run(
 fn Window.offset(self, x: Extent, y: Extent) -> Int {
   proved require @has_run(x, y, 0)
   claim 0 <= result and result + (@width - x) <= @screen_size()
+  claim every i in result..result + (@width - x) { @owns(i) }
 
   (@top + y) * @screen_width + @left + x
 }
@@ -117,4 +132,16 @@ fn Window.offset(self, x: Extent, y: Extent) -> Int {
 // Whether count pixels of row y, starting at column x, are all in the window.
 internal spec fn Window.has_run(self, x: Int, y: Int, count: Int) -> Bool {
   0 <= x and x + count <= @width and 0 <= y < @height
+}
+
+// Whether the screen's pixel at this index is one of the window's.
+pub spec fn Window.owns(self, index: Int) -> Bool {
+  @screen_width > 0
+    and @left <= index % @screen_width < @left + @width
+    and @top <= index / @screen_width < @top + @height
+}
+
+// Whether two screens are the same everywhere outside the window.
+pub spec fn Window.same_outside(self, before: [Color], after: [Color]) -> Bool {
+  after.size == before.size and every i in 0..before.size { @owns(i) or after[i] == before[i] }
 }
