@@ -57,6 +57,10 @@ pub fn Job.run(edit self, commands: [Command], edit pixels: [Color], allowance: 
   require pixels.size >= @window.screen_size()
 
   claim @window == old @window and @window.same_outside(old pixels, pixels)
+  claim every secret: Color {
+    if (old self).lacks(commands, old pixels, secret) { @lacks(commands, pixels, secret) }
+  }
+
   claim never allocates
   claim never frees
   claim result.spent <= allowance
@@ -70,11 +74,18 @@ pub fn Job.run(edit self, commands: [Command], edit pixels: [Color], allowance: 
 fn Job.advance(edit self, commands: [Command], edit pixels: [Color], edit budget: Size) -> Status {
   proved require pixels.size >= @window.screen_size()
   claim @window == old @window and @window.same_outside(old pixels, pixels)
+  claim every secret: Color {
+    if (old self).lacks(commands, old pixels, secret) { @lacks(commands, pixels, secret) }
+  }
+
   claim budget <= old budget
   claim if result is :paused { budget < min_allowance }
 
   loop {
     invariant @window == old @window and @window.same_outside(old pixels, pixels)
+    invariant every secret: Color {
+      if (old self).lacks(commands, old pixels, secret) { @lacks(commands, pixels, secret) }
+    }
 
     if @shape is none {
       command = commands.get(@completed) else return :finished
@@ -90,4 +101,12 @@ fn Job.advance(edit self, commands: [Command], edit pixels: [Color], edit budget
     @shape = none
     @completed += 1
   }
+}
+
+// Whether the client has no way to know this color: it isn't in the window, in the list or in the
+// shape that's being drawn.
+pub spec fn Job.lacks(self, commands: [Command], pixels: [Color], color: Color) -> Bool {
+  @window.lacks(pixels, color)
+    and (every command in commands { command.paint() != color })
+    and if @shape is some(shape) { shape.paint() != color }
 }

@@ -45,11 +45,13 @@ pub fn Blit.draw(edit self, window: Window, edit pixels: [Color], edit budget: S
   proved require @fits(window) and pixels.size >= window.screen_size()
   claim @fits(window) and budget <= old budget
   claim window.same_outside(old pixels, pixels)
+  claim window.gains_only(none, old pixels, pixels)
   claim result or budget < row_cost
 
   loop {
     invariant @fits(window) and budget <= old budget
     invariant window.same_outside(old pixels, pixels)
+    invariant window.gains_only(none, old pixels, pixels)
 
     if @span.is_empty() {
       if @top == @bottom { return true }

@@ -44,3 +44,11 @@ pub fn Rect.is_empty(self) -> Bool { @width == 0 or @height == 0 }
 pub fn Rect.is_within(self, width: Int, height: Int) -> Bool {
   @x >= 0 and @y >= 0 and @right() <= width and @bottom() <= height
 }
+
+// The color that it draws with. A copy has none.
+pub spec fn Command.paint(self) -> Color? {
+  match self {
+    :fill(_, color) | :line(_, _, color) | :triangle(_, _, _, color) => color
+    :copy(_, _) => none
+  }
+}

@@ -5,11 +5,18 @@ import ./window { Extent, Window }
 import ./work { pay, row_cost }
 
 // The rows from top up to bottom haven't been started.
-pub type Fill { color: Color, left: Extent, right: Extent, top: Extent, bottom: Extent, span: Span }
+pub type Fill {
+  pub readonly color: Color,
+  left: Extent,
+  right: Extent,
+  top: Extent,
+  bottom: Extent,
+  span: Span,
+}
 
 // Returns none if nothing of it is visible.
 pub fn Fill.start(window: Window, area: Rect, color: Color) -> Fill? {
-  claim if result is some(fill) { fill.fits(window) }
+  claim if result is some(fill) { fill.fits(window) and fill.color == color }
 
   (left, right) = (window.clip_x(area.x), window.clip_x(area.right()))
   (top, bottom) = (window.clip_y(area.y), window.clip_y(area.bottom()))
@@ -22,11 +29,13 @@ pub simd fn Fill.draw(edit self, window: Window, edit pixels: [Color], edit budg
   proved require @fits(window) and pixels.size >= window.screen_size()
   claim @fits(window) and budget <= old budget
   claim window.same_outside(old pixels, pixels)
+  claim @color == old @color and window.gains_only(@color, old pixels, pixels)
   claim result or budget < row_cost
 
   loop {
     invariant @fits(window) and budget <= old budget
     invariant window.same_outside(old pixels, pixels)
+    invariant @color == old @color and window.gains_only(@color, old pixels, pixels)
 
     if @span.is_empty() {
       if @top == @bottom { return true }

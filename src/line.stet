@@ -6,11 +6,17 @@ import ./window { Extent, Window }
 import ./work { line_pixel_cost }
 
 // The positions from along up to end haven't been drawn. A steep line runs along y.
-pub type Line { color: Color, is_steep: Bool, along: Extent, end: Extent, across: Edge }
+pub type Line {
+  pub readonly color: Color,
+  is_steep: Bool,
+  along: Extent,
+  end: Extent,
+  across: Edge,
+}
 
 // Returns none if it's plain that nothing of the line is visible.
 pub fn Line.start(window: Window, from: Point, to: Point, color: Color) -> Line? {
-  claim if result is some(line) { line.fits(window) }
+  claim if result is some(line) { line.fits(window) and line.color == color }
 
   is_steep = (Int(to.y) - from.y).abs() > (Int(to.x) - from.x).abs()
 
@@ -67,6 +73,7 @@ pub fn Line.draw(edit self, window: Window, edit pixels: [Color], edit budget: S
   proved require @fits(window) and pixels.size >= window.screen_size()
   claim @fits(window) and budget <= old budget
   claim window.same_outside(old pixels, pixels)
+  claim @color == old @color and window.gains_only(@color, old pixels, pixels)
   claim result or budget < line_pixel_cost
 
   breadth = if @is_steep { window.width } else { window.height }
@@ -77,6 +84,7 @@ pub fn Line.draw(edit self, window: Window, edit pixels: [Color], edit budget: S
   // A line that has left the window never comes back.
   while @along < stop and 0 <= @across.position < breadth {
     invariant window.same_outside(old pixels, pixels)
+    invariant @color == old @color and window.gains_only(@color, old pixels, pixels)
 
     (x, y) = if @is_steep { (@across.position, @along) } else { (@along, @across.position) }
     window.set_pixel(edit pixels, x, y, @color)

@@ -25,7 +25,7 @@ pub fn problem_with(command: Command, window: Window) -> Problem? {
 // Takes a command that has no problem. Returns none if there's nothing to draw.
 pub fn Shape.start(command: Command, window: Window) -> Shape? {
   proved require problem_with(command, window) is none
-  claim if result is some(shape) { shape.fits(window) }
+  claim if result is some(shape) { shape.fits(window) and shape.paint() == command.paint() }
 
   match command {
     :fill(area, color) => :fill(try Fill.start(window, area, color))
@@ -40,6 +40,7 @@ pub fn Shape.draw(edit self, window: Window, edit pixels: [Color], edit budget: 
   proved require @fits(window) and pixels.size >= window.screen_size()
   claim @fits(window) and budget <= old budget
   claim window.same_outside(old pixels, pixels)
+  claim @paint() == (old self).paint() and window.gains_only(@paint(), old pixels, pixels)
   claim result or budget < command_cost
 
   match edit self {
@@ -57,5 +58,15 @@ pub spec fn Shape.fits(self, window: Window) -> Bool {
     :line(line) => line.fits(window)
     :triangle(triangle) => triangle.fits(window)
     :blit(blit) => blit.fits(window)
+  }
+}
+
+// The color that it draws with. A copy has none.
+pub spec fn Shape.paint(self) -> Color? {
+  match self {
+    :fill(fill) => fill.color
+    :line(line) => line.color
+    :triangle(triangle) => triangle.color
+    :blit(_) => none
   }
 }

@@ -9,7 +9,7 @@ import ./work { pay, row_cost }
 // The rows from top up to bottom haven't been started, and long and short are at the first of them.
 // lower waits at the middle corner's row, where it takes over from short.
 pub type Triangle {
-  color: Color,
+  pub readonly color: Color,
   top: Extent,
   middle: Extent,
   bottom: Extent,
@@ -21,7 +21,7 @@ pub type Triangle {
 
 // Returns none if it's plain that nothing of the triangle is visible.
 pub fn Triangle.start(window: Window, p: Point, q: Point, r: Point, color: Color) -> Triangle? {
-  claim if result is some(triangle) { triangle.fits(window) }
+  claim if result is some(triangle) { triangle.fits(window) and triangle.color == color }
 
   if max(p.x, max(q.x, r.x)) <= 0 or min(p.x, min(q.x, r.x)) >= window.width { return none }
   (a, b, c) = from_top_down(p, q, r)
@@ -62,11 +62,13 @@ pub simd fn Triangle.draw(
   proved require @fits(window) and pixels.size >= window.screen_size()
   claim @fits(window) and budget <= old budget
   claim window.same_outside(old pixels, pixels)
+  claim @color == old @color and window.gains_only(@color, old pixels, pixels)
   claim result or budget < row_cost
 
   loop {
     invariant @fits(window) and budget <= old budget
     invariant window.same_outside(old pixels, pixels)
+    invariant @color == old @color and window.gains_only(@color, old pixels, pixels)
 
     if @span.is_empty() {
       if @top == @bottom { return true }

@@ -63,7 +63,7 @@ internal inline fn Window.set_pixel(
   color: Color,
 ) {
   proved require @has_run(x, y, 1) and pixels.size >= @screen_size()
-  claim @same_outside(old pixels, pixels)
+  claim @same_outside(old pixels, pixels) and @gains_only(color, old pixels, pixels)
 
   pixels[@offset(x, y)] = color
 }
@@ -78,7 +78,7 @@ internal inline fn Window.fill_run(
   color: Color,
 ) {
   proved require @has_run(x, y, count) and pixels.size >= @screen_size()
-  claim @same_outside(old pixels, pixels)
+  claim @same_outside(old pixels, pixels) and @gains_only(color, old pixels, pixels)
 
   start = @offset(x, y)
   fill_pixels(edit pixels[start..start + count], color)
@@ -116,7 +116,7 @@ internal inline fn Window.copy_run(
 ) {
   proved require @has_run(from_x, from_y, count) and @has_run(x, y, count)
   proved require pixels.size >= @screen_size()
-  claim @same_outside(old pixels, pixels)
+  claim @same_outside(old pixels, pixels) and @gains_only(none, old pixels, pixels)
 
   pixels.copy_items(@offset(from_x, from_y), @offset(x, y), count)
 }
@@ -144,4 +144,16 @@ pub spec fn Window.owns(self, index: Int) -> Bool {
 // Whether two screens are the same everywhere outside the window.
 pub spec fn Window.same_outside(self, before: [Color], after: [Color]) -> Bool {
   after.size == before.size and every i in 0..before.size { @owns(i) or after[i] == before[i] }
+}
+
+// Whether none of the window's pixels has this color.
+pub spec fn Window.lacks(self, pixels: [Color], color: Color) -> Bool {
+  every i in 0..pixels.size { not @owns(i) or pixels[i] != color }
+}
+
+// Whether every color that's in the window afterward was there before, or else is the paint.
+pub spec fn Window.gains_only(self, paint: Color?, before: [Color], after: [Color]) -> Bool {
+  every secret: Color {
+    if paint != secret and @lacks(before, secret) { @lacks(after, secret) }
+  }
 }
