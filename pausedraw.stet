@@ -9,7 +9,7 @@ must not panic
 import ./src/commands as requests
 import ./src/shape { Shape, problem_with }
 import ./src/window as windows
-import ./src/work { pay }
+import ./src/work { max_shape_cost, pay }
 
 pub type Color = requests.Color
 pub type Command = requests.Command
@@ -56,6 +56,21 @@ pub fn Job.new(window: Window) -> Job {
 pub fn Job.run(edit self, commands: [Command], edit pixels: [Color], allowance: Size) -> Report {
   require pixels.size >= @window.screen_size()
 
+  // It keeps to its allowance, and only pauses when it can't pay for another step.
+  claim result.spent <= allowance
+  claim if result.status is :paused { allowance - result.spent < min_allowance }
+
+  // Each unit that it spends brings the end of the list closer.
+  claim result.status is :refused(_)
+    or @work_left(commands.size) + result.spent <= (old self).work_left(commands.size)
+
+  // It only stops for good at the end of the list, or at a command that has a problem.
+  claim if result.status is :finished { @completed >= commands.size }
+  claim if result.status is :refused(problem) {
+    @completed < commands.size and problem_with(commands[@completed], @window) == problem
+  }
+
+  // Nothing outside the window is changed, and no color from there gets in.
   claim @window == old @window and @window.same_outside(old pixels, pixels)
   claim every secret: Color {
     if (old self).lacks(commands, old pixels, secret) { @lacks(commands, pixels, secret) }
@@ -63,8 +78,6 @@ pub fn Job.run(edit self, commands: [Command], edit pixels: [Color], allowance: 
 
   claim never allocates
   claim never frees
-  claim result.spent <= allowance
-  claim if result.status is :paused { allowance - result.spent < min_allowance }
 
   var budget = allowance
   status = @advance(commands, edit pixels, edit budget)
@@ -80,8 +93,13 @@ fn Job.advance(edit self, commands: [Command], edit pixels: [Color], edit budget
 
   claim budget <= old budget
   claim if result is :paused { budget < min_allowance }
+  claim result is :refused(_)
+    or @work_left(commands.size) + (old budget - budget) <= (old self).work_left(commands.size)
+  claim if result is :finished { @completed >= commands.size }
 
   loop {
+    invariant @work_left(commands.size) + (old budget - budget)
+      <= (old self).work_left(commands.size)
     invariant @window == old @window and @window.same_outside(old pixels, pixels)
     invariant every secret: Color {
       if (old self).lacks(commands, old pixels, secret) { @lacks(commands, pixels, secret) }
@@ -109,4 +127,16 @@ pub spec fn Job.lacks(self, commands: [Command], pixels: [Color], color: Color) 
   @window.lacks(pixels, color)
     and (every command in commands { command.paint() != color })
     and if @shape is some(shape) { shape.paint() != color }
+}
+
+// The most that the rest of a list of this size can cost. It doesn't depend on any coordinates.
+pub spec fn Job.work_left(self, list_size: Int) -> Int {
+  claim result >= 0
+
+  per_command = command_cost + max_shape_cost(@window.width, @window.height)
+  if @shape is some(shape) {
+    shape.work_left(@window) + max(list_size - @completed - 1, 0) * per_command
+  } else {
+    max(list_size - @completed, 0) * per_command
+  }
 }

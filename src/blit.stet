@@ -5,7 +5,7 @@
 import ./commands { Color, Point, Rect }
 import ./span { Span }
 import ./window { Extent, Window }
-import ./work { pay, row_cost }
+import ./work { cost_of_rows, pay, row_cost }
 
 // The sides and the span are the destination's. Its rows from top up to bottom haven't been
 // started.
@@ -46,10 +46,12 @@ pub fn Blit.draw(edit self, window: Window, edit pixels: [Color], edit budget: S
   claim @fits(window) and budget <= old budget
   claim window.same_outside(old pixels, pixels)
   claim window.gains_only(none, old pixels, pixels)
+  claim @work_left(window) + (old budget - budget) <= (old self).work_left(window)
   claim result or budget < row_cost
 
   loop {
     invariant @fits(window) and budget <= old budget
+    invariant @work_left(window) + (old budget - budget) <= (old self).work_left(window)
     invariant window.same_outside(old pixels, pixels)
     invariant window.gains_only(none, old pixels, pixels)
 
@@ -81,4 +83,8 @@ pub spec fn Blit.fits(self, window: Window) -> Bool {
     and @bottom - @dy <= window.height
     and (@span.is_empty()
       or (@left <= @span.left and @span.right <= @right and 0 <= @span.y - @dy < window.height))
+}
+
+pub spec fn Blit.work_left(self, window: Window) -> Int {
+  @span.size() + cost_of_rows(@bottom - @top, window.width)
 }

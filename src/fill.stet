@@ -2,7 +2,7 @@
 import ./commands { Color, Rect }
 import ./span { Span }
 import ./window { Extent, Window }
-import ./work { pay, row_cost }
+import ./work { cost_of_rows, pay, row_cost }
 
 // The rows from top up to bottom haven't been started.
 pub type Fill {
@@ -30,10 +30,12 @@ pub simd fn Fill.draw(edit self, window: Window, edit pixels: [Color], edit budg
   claim @fits(window) and budget <= old budget
   claim window.same_outside(old pixels, pixels)
   claim @color == old @color and window.gains_only(@color, old pixels, pixels)
+  claim @work_left(window) + (old budget - budget) <= (old self).work_left(window)
   claim result or budget < row_cost
 
   loop {
     invariant @fits(window) and budget <= old budget
+    invariant @work_left(window) + (old budget - budget) <= (old self).work_left(window)
     invariant window.same_outside(old pixels, pixels)
     invariant @color == old @color and window.gains_only(@color, old pixels, pixels)
 
@@ -51,4 +53,8 @@ pub simd fn Fill.draw(edit self, window: Window, edit pixels: [Color], edit budg
 
 pub spec fn Fill.fits(self, window: Window) -> Bool {
   @left < @right <= window.width and @top <= @bottom <= window.height and @span.fits(window)
+}
+
+pub spec fn Fill.work_left(self, window: Window) -> Int {
+  @span.size() + cost_of_rows(@bottom - @top, window.width)
 }

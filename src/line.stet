@@ -74,6 +74,7 @@ pub fn Line.draw(edit self, window: Window, edit pixels: [Color], edit budget: S
   claim @fits(window) and budget <= old budget
   claim window.same_outside(old pixels, pixels)
   claim @color == old @color and window.gains_only(@color, old pixels, pixels)
+  claim @work_left() + (old budget - budget) <= (old self).work_left()
   claim result or budget < line_pixel_cost
 
   breadth = if @is_steep { window.width } else { window.height }
@@ -100,3 +101,5 @@ pub fn Line.draw(edit self, window: Window, edit pixels: [Color], edit budget: S
 pub spec fn Line.fits(self, window: Window) -> Bool {
   @along <= @end <= if @is_steep { window.height } else { window.width }
 }
+
+pub spec fn Line.work_left(self) -> Int { (@end - @along) * line_pixel_cost }

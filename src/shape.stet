@@ -5,7 +5,7 @@ import ./fill { Fill }
 import ./line { Line }
 import ./triangle { Triangle }
 import ./window { Window }
-import ./work { command_cost }
+import ./work { command_cost, max_shape_cost }
 
 pub type Shape = fill(Fill) | line(Line) | triangle(Triangle) | blit(Blit)
 
@@ -26,6 +26,9 @@ pub fn problem_with(command: Command, window: Window) -> Problem? {
 pub fn Shape.start(command: Command, window: Window) -> Shape? {
   proved require problem_with(command, window) is none
   claim if result is some(shape) { shape.fits(window) and shape.paint() == command.paint() }
+  claim if result is some(shape) {
+    shape.work_left(window) <= max_shape_cost(window.width, window.height)
+  }
 
   match command {
     :fill(area, color) => :fill(try Fill.start(window, area, color))
@@ -41,6 +44,7 @@ pub fn Shape.draw(edit self, window: Window, edit pixels: [Color], edit budget: 
   claim @fits(window) and budget <= old budget
   claim window.same_outside(old pixels, pixels)
   claim @paint() == (old self).paint() and window.gains_only(@paint(), old pixels, pixels)
+  claim @work_left(window) + (old budget - budget) <= (old self).work_left(window)
   claim result or budget < command_cost
 
   match edit self {
@@ -68,5 +72,17 @@ pub spec fn Shape.paint(self) -> Color? {
     :line(line) => line.color
     :triangle(triangle) => triangle.color
     :blit(_) => none
+  }
+}
+
+// The most that finishing it can cost.
+pub spec fn Shape.work_left(self, window: Window) -> Int {
+  claim if @fits(window) { 0 <= result }
+
+  match self {
+    :fill(fill) => fill.work_left(window)
+    :line(line) => line.work_left()
+    :triangle(triangle) => triangle.work_left(window)
+    :blit(blit) => blit.work_left(window)
   }
 }

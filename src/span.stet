@@ -25,3 +25,5 @@ pub inline fn Span.paint(
 pub spec fn Span.fits(self, window: Window) -> Bool {
   @left <= @right <= window.width and @y < window.height
 }
+
+pub spec fn Span.size(self) -> Int { @right - @left }

@@ -4,7 +4,7 @@ import ./commands { Color, Point }
 import ./edge { Edge }
 import ./span { Span }
 import ./window { Extent, Window }
-import ./work { pay, row_cost }
+import ./work { cost_of_rows, pay, row_cost }
 
 // The rows from top up to bottom haven't been started, and long and short are at the first of them.
 // lower waits at the middle corner's row, where it takes over from short.
@@ -63,10 +63,12 @@ pub simd fn Triangle.draw(
   claim @fits(window) and budget <= old budget
   claim window.same_outside(old pixels, pixels)
   claim @color == old @color and window.gains_only(@color, old pixels, pixels)
+  claim @work_left(window) + (old budget - budget) <= (old self).work_left(window)
   claim result or budget < row_cost
 
   loop {
     invariant @fits(window) and budget <= old budget
+    invariant @work_left(window) + (old budget - budget) <= (old self).work_left(window)
     invariant window.same_outside(old pixels, pixels)
     invariant @color == old @color and window.gains_only(@color, old pixels, pixels)
 
@@ -96,4 +98,8 @@ pub spec fn Triangle.fits(self, window: Window) -> Bool {
     } else {
       @short.can_take(@bottom - @top)
     }
+}
+
+pub spec fn Triangle.work_left(self, window: Window) -> Int {
+  @span.size() + cost_of_rows(@bottom - @top, window.width)
 }

@@ -16,3 +16,11 @@ pub inline fn pay(edit budget: Size, price: Size) -> Bool {
   budget -= price
   true
 }
+
+// The most that this many rows can cost, if none is wider than width.
+pub spec fn cost_of_rows(rows: Int, width: Int) -> Int { rows * (row_cost + width) }
+
+// The most that any shape can cost in a window of this size, once it has been set up.
+pub spec fn max_shape_cost(width: Int, height: Int) -> Int {
+  max(cost_of_rows(height, width), width * line_pixel_cost)
+}
