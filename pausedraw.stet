@@ -6,6 +6,7 @@ pub module
 // This covers the modules in src/ too, so no list of commands can crash the server.
 must not panic
 
+import cost
 import ./src/commands as requests
 import ./src/shape { Shape, problem_with }
 import ./src/window as windows
@@ -60,6 +61,9 @@ pub fn Job.run(edit self, commands: [Command], edit pixels: [Color], allowance: 
   claim result.spent <= allowance
   claim if result.status is :paused { allowance - result.spent < min_allowance }
 
+  // What it reports is honest: its loop iterations and copying are within what it spent.
+  claim cost.steps() <= result.spent + 4
+
   // Each unit that it spends brings the end of the list closer.
   claim result.status is :refused(_)
     or @work_left(commands.size) + result.spent <= (old self).work_left(commands.size)
@@ -91,13 +95,15 @@ fn Job.advance(edit self, commands: [Command], edit pixels: [Color], edit budget
     if (old self).lacks(commands, old pixels, secret) { @lacks(commands, pixels, secret) }
   }
 
-  claim budget <= old budget
+  claim budget <= old budget and cost.steps() <= old budget - budget + 4
   claim if result is :paused { budget < min_allowance }
   claim result is :refused(_)
     or @work_left(commands.size) + (old budget - budget) <= (old self).work_left(commands.size)
   claim if result is :finished { @completed >= commands.size }
 
   loop {
+    // Only the first pass can find a shape that an earlier call paid to set up.
+    invariant cost.steps() <= old budget - budget + if @shape is none { 3 } else { 0 }
     invariant @work_left(commands.size) + (old budget - budget)
       <= (old self).work_left(commands.size)
     invariant @window == old @window and @window.same_outside(old pixels, pixels)

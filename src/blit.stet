@@ -2,6 +2,7 @@
 //
 // The source and the destination may overlap, and there's no buffer to keep the source in. So the
 // copy starts at the side that it's moving toward, and each pixel is read before it's overwritten.
+import cost
 import ./commands { Color, Point, Rect }
 import ./span { Span }
 import ./window { Extent, Window }
@@ -47,6 +48,7 @@ pub fn Blit.draw(edit self, window: Window, edit pixels: [Color], edit budget: S
   claim window.same_outside(old pixels, pixels)
   claim window.gains_only(none, old pixels, pixels)
   claim @work_left(window) + (old budget - budget) <= (old self).work_left(window)
+  claim cost.steps() <= old budget - budget + 2
   claim result or budget < row_cost
 
   loop {

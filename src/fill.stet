@@ -1,4 +1,5 @@
 // A rectangle that's being filled, from the top down.
+import cost
 import ./commands { Color, Rect }
 import ./span { Span }
 import ./window { Extent, Window }
@@ -31,6 +32,7 @@ pub simd fn Fill.draw(edit self, window: Window, edit pixels: [Color], edit budg
   claim window.same_outside(old pixels, pixels)
   claim @color == old @color and window.gains_only(@color, old pixels, pixels)
   claim @work_left(window) + (old budget - budget) <= (old self).work_left(window)
+  claim cost.steps() <= old budget - budget + 2
   claim result or budget < row_cost
 
   loop {

@@ -1,5 +1,6 @@
 // A line that's being drawn. It has one pixel for each position along its longer axis, and an edge
 // gives that pixel's position across the axis.
+import cost
 import ./commands { Color, Point }
 import ./edge { Edge, Shift }
 import ./window { Extent, Window }
@@ -75,6 +76,7 @@ pub fn Line.draw(edit self, window: Window, edit pixels: [Color], edit budget: S
   claim window.same_outside(old pixels, pixels)
   claim @color == old @color and window.gains_only(@color, old pixels, pixels)
   claim @work_left() + (old budget - budget) <= (old self).work_left()
+  claim cost.steps() <= old budget - budget + 2
   claim result or budget < line_pixel_cost
 
   breadth = if @is_steep { window.width } else { window.height }

@@ -1,4 +1,5 @@
 // A command that has been checked and clipped, with how far it has been drawn.
+import cost
 import ./blit { Blit }
 import ./commands { Color, Command, Problem }
 import ./fill { Fill }
@@ -45,6 +46,7 @@ pub fn Shape.draw(edit self, window: Window, edit pixels: [Color], edit budget: 
   claim window.same_outside(old pixels, pixels)
   claim @paint() == (old self).paint() and window.gains_only(@paint(), old pixels, pixels)
   claim @work_left(window) + (old budget - budget) <= (old self).work_left(window)
+  claim cost.steps() <= old budget - budget + 2
   claim result or budget < command_cost
 
   match edit self {

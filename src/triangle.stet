@@ -1,5 +1,6 @@
 // A triangle that's being filled, from the top down. Each row lies between the long edge, which
 // runs from the top corner to the bottom one, and one of the two short edges.
+import cost
 import ./commands { Color, Point }
 import ./edge { Edge }
 import ./span { Span }
@@ -64,6 +65,7 @@ pub simd fn Triangle.draw(
   claim window.same_outside(old pixels, pixels)
   claim @color == old @color and window.gains_only(@color, old pixels, pixels)
   claim @work_left(window) + (old budget - budget) <= (old self).work_left(window)
+  claim cost.steps() <= old budget - budget + 2
   claim result or budget < row_cost
 
   loop {
