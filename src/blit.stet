@@ -50,12 +50,23 @@ pub fn Blit.draw(edit self, window: Window, edit pixels: [Color], edit budget: S
   claim @work_left(window) + (old budget - budget) <= (old self).work_left(window)
   claim cost.steps() <= old budget - budget + 2
   claim result or budget < row_cost
+  claim every y in 0..window.height {
+    every x in 0..window.width {
+      @outcome(window, pixels, x, y) == (old self).outcome(window, old pixels, x, y)
+        and if result { @outcome(window, pixels, x, y) == window.pixel(pixels, x, y) }
+    }
+  }
 
   loop {
     invariant @fits(window) and budget <= old budget
     invariant @work_left(window) + (old budget - budget) <= (old self).work_left(window)
     invariant window.same_outside(old pixels, pixels)
     invariant window.gains_only(none, old pixels, pixels)
+    invariant every y in 0..window.height {
+      every x in 0..window.width {
+        @outcome(window, pixels, x, y) == (old self).outcome(window, old pixels, x, y)
+      }
+    }
 
     if @span.is_empty() {
       if @top == @bottom { return true }
@@ -84,9 +95,18 @@ pub spec fn Blit.fits(self, window: Window) -> Bool {
     and 0 <= @top - @dy
     and @bottom - @dy <= window.height
     and (@span.is_empty()
-      or (@left <= @span.left and @span.right <= @right and 0 <= @span.y - @dy < window.height))
+      or (@left <= @span.left
+        and @span.right <= @right
+        and 0 <= @span.y - @dy < window.height
+        and (if @dy > 0 { @span.y >= @bottom } else { @span.y < @top })))
 }
 
 pub spec fn Blit.work_left(self, window: Window) -> Int {
   @span.size() + cost_of_rows(@bottom - @top, window.width)
+}
+
+// The color that a pixel will have once this has been drawn to its end.
+pub spec fn Blit.outcome(self, window: Window, pixels: [Color], x: Int, y: Int) -> Color {
+  is_pending = @span.has(x, y) or (@left <= x < @right and @top <= y < @bottom)
+  if is_pending { window.pixel(pixels, x - @dx, y - @dy) } else { window.pixel(pixels, x, y) }
 }

@@ -35,6 +35,7 @@ pub fn Edge.after(steps: Shift, origin: i32, shift: Shift, length: Shift, bias: 
 
 pub inline fn Edge.step(edit self) {
   proved require @can_take(1)
+  claim @track() == (old self).track().next()
 
   fraction = Int(@fraction) + @fraction_step
   carries = fraction >= @length
@@ -45,4 +46,42 @@ pub inline fn Edge.step(edit self) {
 // Whether the position is sure not to overflow in that many more steps.
 pub spec fn Edge.can_take(self, steps: Int) -> Bool {
   @position.abs() + steps * (@whole_step.abs() + 1) <= 1 << 40
+}
+
+// An edge as claims see it, with no limits on its numbers.
+pub spec data Track {
+  position: Int,
+  whole_step: Int,
+  fraction: Int,
+  fraction_step: Int,
+  length: Int,
+}
+
+pub spec fn Edge.track(self) -> Track {
+  Track {
+    position: @position,
+    whole_step: @whole_step,
+    fraction: @fraction,
+    fraction_step: @fraction_step,
+    length: @length,
+  }
+}
+
+pub spec fn Track.next(self) -> Track {
+  fraction = @fraction + @fraction_step
+  if fraction >= @length {
+    Track { ..self, position: @position + @whole_step + 1, fraction: fraction - @length }
+  } else {
+    Track { ..self, position: @position + @whole_step, fraction }
+  }
+}
+
+pub spec fn Track.position_after(self, steps: Int) -> Int {
+  if steps <= 0 { @position } else { @next().position_after(steps - 1) }
+}
+
+// Whether it's at the target after that many steps, without having left the range 0..size.
+pub spec fn Track.reaches(self, target: Int, steps: Int, size: Int) -> Bool {
+  0 <= @position < size
+    and if steps <= 0 { @position == target } else { @next().reaches(target, steps - 1, size) }
 }

@@ -34,12 +34,23 @@ pub simd fn Fill.draw(edit self, window: Window, edit pixels: [Color], edit budg
   claim @work_left(window) + (old budget - budget) <= (old self).work_left(window)
   claim cost.steps() <= old budget - budget + 2
   claim result or budget < row_cost
+  claim every y in 0..window.height {
+    every x in 0..window.width {
+      @outcome(window, pixels, x, y) == (old self).outcome(window, old pixels, x, y)
+        and if result { @outcome(window, pixels, x, y) == window.pixel(pixels, x, y) }
+    }
+  }
 
   loop {
     invariant @fits(window) and budget <= old budget
     invariant @work_left(window) + (old budget - budget) <= (old self).work_left(window)
     invariant window.same_outside(old pixels, pixels)
     invariant @color == old @color and window.gains_only(@color, old pixels, pixels)
+    invariant every y in 0..window.height {
+      every x in 0..window.width {
+        @outcome(window, pixels, x, y) == (old self).outcome(window, old pixels, x, y)
+      }
+    }
 
     if @span.is_empty() {
       if @top == @bottom { return true }
@@ -59,4 +70,10 @@ pub spec fn Fill.fits(self, window: Window) -> Bool {
 
 pub spec fn Fill.work_left(self, window: Window) -> Int {
   @span.size() + cost_of_rows(@bottom - @top, window.width)
+}
+
+// The color that a pixel will have once this has been drawn to its end.
+pub spec fn Fill.outcome(self, window: Window, pixels: [Color], x: Int, y: Int) -> Color {
+  is_pending = @span.has(x, y) or (@left <= x < @right and @top <= y < @bottom)
+  if is_pending { @color } else { window.pixel(pixels, x, y) }
 }

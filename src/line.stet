@@ -78,6 +78,12 @@ pub fn Line.draw(edit self, window: Window, edit pixels: [Color], edit budget: S
   claim @work_left() + (old budget - budget) <= (old self).work_left()
   claim cost.steps() <= old budget - budget + 2
   claim result or budget < line_pixel_cost
+  claim every y in 0..window.height {
+    every x in 0..window.width {
+      @outcome(window, pixels, x, y) == (old self).outcome(window, old pixels, x, y)
+        and if result { @outcome(window, pixels, x, y) == window.pixel(pixels, x, y) }
+    }
+  }
 
   breadth = if @is_steep { window.width } else { window.height }
 
@@ -88,6 +94,11 @@ pub fn Line.draw(edit self, window: Window, edit pixels: [Color], edit budget: S
   while @along < stop and 0 <= @across.position < breadth {
     invariant window.same_outside(old pixels, pixels)
     invariant @color == old @color and window.gains_only(@color, old pixels, pixels)
+    invariant every y in 0..window.height {
+      every x in 0..window.width {
+        @outcome(window, pixels, x, y) == (old self).outcome(window, old pixels, x, y)
+      }
+    }
 
     (x, y) = if @is_steep { (@across.position, @along) } else { (@along, @across.position) }
     window.set_pixel(edit pixels, x, y, @color)
@@ -105,3 +116,10 @@ pub spec fn Line.fits(self, window: Window) -> Bool {
 }
 
 pub spec fn Line.work_left(self) -> Int { (@end - @along) * line_pixel_cost }
+
+// The color that a pixel will have once this has been drawn to its end.
+pub spec fn Line.outcome(self, window: Window, pixels: [Color], x: Int, y: Int) -> Color {
+  (along, across, breadth) = if @is_steep { (y, x, window.width) } else { (x, y, window.height) }
+  is_pending = @along <= along < @end and @across.track().reaches(across, along - @along, breadth)
+  if is_pending { @color } else { window.pixel(pixels, x, y) }
+}

@@ -27,3 +27,5 @@ pub spec fn Span.fits(self, window: Window) -> Bool {
 }
 
 pub spec fn Span.size(self) -> Int { @right - @left }
+
+pub spec fn Span.has(self, x: Int, y: Int) -> Bool { y == @y and @left <= x < @right }

@@ -67,12 +67,23 @@ pub simd fn Triangle.draw(
   claim @work_left(window) + (old budget - budget) <= (old self).work_left(window)
   claim cost.steps() <= old budget - budget + 2
   claim result or budget < row_cost
+  claim every y in 0..window.height {
+    every x in 0..window.width {
+      @outcome(window, pixels, x, y) == (old self).outcome(window, old pixels, x, y)
+        and if result { @outcome(window, pixels, x, y) == window.pixel(pixels, x, y) }
+    }
+  }
 
   loop {
     invariant @fits(window) and budget <= old budget
     invariant @work_left(window) + (old budget - budget) <= (old self).work_left(window)
     invariant window.same_outside(old pixels, pixels)
     invariant @color == old @color and window.gains_only(@color, old pixels, pixels)
+    invariant every y in 0..window.height {
+      every x in 0..window.width {
+        @outcome(window, pixels, x, y) == (old self).outcome(window, old pixels, x, y)
+      }
+    }
 
     if @span.is_empty() {
       if @top == @bottom { return true }
@@ -104,4 +115,17 @@ pub spec fn Triangle.fits(self, window: Window) -> Bool {
 
 pub spec fn Triangle.work_left(self, window: Window) -> Int {
   @span.size() + cost_of_rows(@bottom - @top, window.width)
+}
+
+// The color that a pixel will have once this has been drawn to its end.
+pub spec fn Triangle.outcome(self, window: Window, pixels: [Color], x: Int, y: Int) -> Color {
+  one = @long.track().position_after(y - @top)
+  other = if @top <= @middle <= y {
+    @lower.track().position_after(y - @middle)
+  } else {
+    @short.track().position_after(y - @top)
+  }
+
+  is_pending = @span.has(x, y) or (min(one, other) <= x < max(one, other) and @top <= y < @bottom)
+  if is_pending { @color } else { window.pixel(pixels, x, y) }
 }

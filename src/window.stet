@@ -64,6 +64,12 @@ internal inline fn Window.set_pixel(
 ) {
   proved require @has_run(x, y, 1) and pixels.size >= @screen_size()
   claim @same_outside(old pixels, pixels) and @gains_only(color, old pixels, pixels)
+  claim every row in 0..@height {
+    every column in 0..@width {
+      @pixel(pixels, column, row)
+        == if row == y and column == x { color } else { @pixel(old pixels, column, row) }
+    }
+  }
 
   pixels[@offset(x, y)] = color
 }
@@ -79,6 +85,16 @@ internal inline fn Window.fill_run(
 ) {
   proved require @has_run(x, y, count) and pixels.size >= @screen_size()
   claim @same_outside(old pixels, pixels) and @gains_only(color, old pixels, pixels)
+  claim every row in 0..@height {
+    every column in 0..@width {
+      @pixel(pixels, column, row)
+        == if row == y and x <= column < x + count {
+          color
+        } else {
+          @pixel(old pixels, column, row)
+        }
+    }
+  }
 
   start = @offset(x, y)
   fill_pixels(edit pixels[start..start + count], color)
@@ -117,6 +133,16 @@ internal inline fn Window.copy_run(
   proved require @has_run(from_x, from_y, count) and @has_run(x, y, count)
   proved require pixels.size >= @screen_size()
   claim @same_outside(old pixels, pixels) and @gains_only(none, old pixels, pixels)
+  claim every row in 0..@height {
+    every column in 0..@width {
+      @pixel(pixels, column, row)
+        == if row == y and x <= column < x + count {
+          @pixel(old pixels, from_x + column - x, from_y)
+        } else {
+          @pixel(old pixels, column, row)
+        }
+    }
+  }
 
   pixels.copy_items(@offset(from_x, from_y), @offset(x, y), count)
 }
@@ -156,4 +182,11 @@ pub spec fn Window.gains_only(self, paint: Color?, before: [Color], after: [Colo
   every secret: Color {
     if paint != secret and @lacks(before, secret) { @lacks(after, secret) }
   }
+}
+
+spec fn Window.index(self, x: Int, y: Int) -> Int { (@top + y) * @screen_width + @left + x }
+
+// The color at a position in the window. Claims only ask about positions that are on the screen.
+internal spec fn Window.pixel(self, pixels: [Color], x: Int, y: Int) -> Color {
+  pixels.get(@index(x, y)) else 0
 }
