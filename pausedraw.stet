@@ -74,6 +74,10 @@ pub fn Job.run(edit self, commands: [Command], edit pixels: [Color], allowance: 
     @completed < commands.size and problem_with(commands[@completed], @window) == problem
   }
 
+  // Where it pauses makes no difference to the final pixels.
+  claim @final_screen(commands, pixels) == (old self).final_screen(commands, old pixels)
+  claim result.status is :paused or pixels == @final_screen(commands, pixels)
+
   // Nothing outside the window is changed, and no color from there gets in.
   claim @window == old @window and @window.same_outside(old pixels, pixels)
   claim every secret: Color {
@@ -99,6 +103,8 @@ fn Job.advance(edit self, commands: [Command], edit pixels: [Color], edit budget
   claim if result is :paused { budget < min_allowance }
   claim result is :refused(_)
     or @work_left(commands.size) + (old budget - budget) <= (old self).work_left(commands.size)
+  claim @final_screen(commands, pixels) == (old self).final_screen(commands, old pixels)
+  claim result is :paused or pixels == @final_screen(commands, pixels)
   claim if result is :finished { @completed >= commands.size }
 
   loop {
@@ -106,6 +112,7 @@ fn Job.advance(edit self, commands: [Command], edit pixels: [Color], edit budget
     invariant cost.steps() <= old budget - budget + if @shape is none { 3 } else { 0 }
     invariant @work_left(commands.size) + (old budget - budget)
       <= (old self).work_left(commands.size)
+    invariant @final_screen(commands, pixels) == (old self).final_screen(commands, old pixels)
     invariant @window == old @window and @window.same_outside(old pixels, pixels)
     invariant every secret: Color {
       if (old self).lacks(commands, old pixels, secret) { @lacks(commands, pixels, secret) }
@@ -145,4 +152,28 @@ pub spec fn Job.work_left(self, list_size: Int) -> Int {
   } else {
     max(list_size - @completed, 0) * per_command
   }
+}
+
+// The screen as it will be when the job has finished or been refused. No allowance comes into it.
+pub spec fn Job.final_screen(self, commands: [Command], pixels: [Color]) -> [Color] {
+  if @shape is some(shape) {
+    screen_after(commands, @completed + 1, @window, shape.final_screen(@window, pixels))
+  } else {
+    screen_after(commands, @completed, @window, pixels)
+  }
+}
+
+// The screen after the commands from first on, up to any that's refused.
+spec fn screen_after(commands: [Command], first: Int, window: Window, pixels: [Color]) -> [Color] {
+  decreases commands.size - first
+
+  command = commands.get(first) else return pixels
+  if problem_with(command, window) is not none { return pixels }
+  drawn = if Shape.start(command, window) is some(shape) {
+    shape.final_screen(window, pixels)
+  } else {
+    pixels
+  }
+
+  screen_after(commands, first + 1, window, drawn)
 }

@@ -48,6 +48,8 @@ pub fn Shape.draw(edit self, window: Window, edit pixels: [Color], edit budget: 
   claim @work_left(window) + (old budget - budget) <= (old self).work_left(window)
   claim cost.steps() <= old budget - budget + 2
   claim result or budget < command_cost
+  claim @final_screen(window, pixels) == (old self).final_screen(window, old pixels)
+  claim if result { @final_screen(window, pixels) == pixels }
 
   match edit self {
     :fill(fill) => fill.draw(window, edit pixels, edit budget)
@@ -86,5 +88,22 @@ pub spec fn Shape.work_left(self, window: Window) -> Int {
     :line(line) => line.work_left()
     :triangle(triangle) => triangle.work_left(window)
     :blit(blit) => blit.work_left(window)
+  }
+}
+
+// The whole screen as it will be once the shape has been drawn to its end.
+pub spec fn Shape.final_screen(self, window: Window, pixels: [Color]) -> [Color] {
+  range_list(0, pixels.size).map(i => {
+    (x, y) = window.position(i)
+    if window.owns(i) { @outcome(window, pixels, x, y) } else { pixels[i] }
+  })
+}
+
+spec fn Shape.outcome(self, window: Window, pixels: [Color], x: Int, y: Int) -> Color {
+  match self {
+    :fill(fill) => fill.outcome(window, pixels, x, y)
+    :line(line) => line.outcome(window, pixels, x, y)
+    :triangle(triangle) => triangle.outcome(window, pixels, x, y)
+    :blit(blit) => blit.outcome(window, pixels, x, y)
   }
 }

@@ -190,3 +190,13 @@ spec fn Window.index(self, x: Int, y: Int) -> Int { (@top + y) * @screen_width +
 internal spec fn Window.pixel(self, pixels: [Color], x: Int, y: Int) -> Color {
   pixels.get(@index(x, y)) else 0
 }
+
+// Where the screen's pixel at this index is in the window.
+internal spec fn Window.position(self, index: Int) -> (Int, Int) {
+  claim if @owns(index) and index >= 0 {
+    0 <= result.0 < @width and 0 <= result.1 < @height and @index(result.0, result.1) == index
+  }
+
+  if @screen_width == 0 { return (0, 0) }
+  (index % @screen_width - @left, index / @screen_width - @top)
+}
