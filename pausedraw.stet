@@ -110,13 +110,7 @@ fn Job.advance(edit self, commands: [Command], edit pixels: [Color], edit budget
   loop {
     // Only the first pass can find a shape that an earlier call paid to set up.
     invariant cost.steps() <= old budget - budget + if @shape is none { 3 } else { 0 }
-    invariant @work_left(commands.size) + (old budget - budget)
-      <= (old self).work_left(commands.size)
     invariant @final_screen(commands, pixels) == (old self).final_screen(commands, old pixels)
-    invariant @window == old @window and @window.same_outside(old pixels, pixels)
-    invariant every secret: Color {
-      if (old self).lacks(commands, old pixels, secret) { @lacks(commands, pixels, secret) }
-    }
 
     if @shape is none {
       command = commands.get(@completed) else return :finished

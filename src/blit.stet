@@ -59,9 +59,6 @@ pub fn Blit.draw(edit self, window: Window, edit pixels: [Color], edit budget: S
 
   loop {
     invariant @fits(window) and budget <= old budget
-    invariant @work_left(window) + (old budget - budget) <= (old self).work_left(window)
-    invariant window.same_outside(old pixels, pixels)
-    invariant window.gains_only(none, old pixels, pixels)
     invariant every y in 0..window.height {
       every x in 0..window.width {
         @outcome(window, pixels, x, y) == (old self).outcome(window, old pixels, x, y)

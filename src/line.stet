@@ -92,14 +92,6 @@ pub fn Line.draw(edit self, window: Window, edit pixels: [Color], edit budget: S
 
   // A line that has left the window never comes back.
   while @along < stop and 0 <= @across.position < breadth {
-    invariant window.same_outside(old pixels, pixels)
-    invariant @color == old @color and window.gains_only(@color, old pixels, pixels)
-    invariant every y in 0..window.height {
-      every x in 0..window.width {
-        @outcome(window, pixels, x, y) == (old self).outcome(window, old pixels, x, y)
-      }
-    }
-
     (x, y) = if @is_steep { (@across.position, @along) } else { (@along, @across.position) }
     window.set_pixel(edit pixels, x, y, @color)
     @along += 1

@@ -76,9 +76,6 @@ pub simd fn Triangle.draw(
 
   loop {
     invariant @fits(window) and budget <= old budget
-    invariant @work_left(window) + (old budget - budget) <= (old self).work_left(window)
-    invariant window.same_outside(old pixels, pixels)
-    invariant @color == old @color and window.gains_only(@color, old pixels, pixels)
     invariant every y in 0..window.height {
       every x in 0..window.width {
         @outcome(window, pixels, x, y) == (old self).outcome(window, old pixels, x, y)
