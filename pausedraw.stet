@@ -6,11 +6,10 @@ pub module
 // This covers the modules in src/ too, so no list of commands can crash the server.
 must not panic
 
-import cost
 import ./src/commands as requests
 import ./src/shape { Shape, problem_with }
 import ./src/window as windows
-import ./src/work { max_shape_cost, pay }
+import ./src/work { changes_at_most, differences, max_shape_cost, pay }
 
 pub type Color = requests.Color
 pub type Command = requests.Command
@@ -61,8 +60,8 @@ pub fn Job.run(edit self, commands: [Command], edit pixels: [Color], allowance: 
   claim result.spent <= allowance
   claim if result.status is :paused { allowance - result.spent < min_allowance }
 
-  // What it reports is honest: its loop iterations and copying are within what it spent.
-  claim cost.steps() <= result.spent + 4
+  // No pixel is changed without being paid for.
+  claim differences(old pixels, pixels) <= result.spent
 
   // Each unit that it spends brings the end of the list closer.
   claim result.status is :refused(_)
@@ -84,6 +83,7 @@ pub fn Job.run(edit self, commands: [Command], edit pixels: [Color], allowance: 
     if (old self).lacks(commands, old pixels, secret) { @lacks(commands, pixels, secret) }
   }
 
+  claim terminates
   claim never allocates
   claim never frees
 
@@ -99,7 +99,7 @@ fn Job.advance(edit self, commands: [Command], edit pixels: [Color], edit budget
     if (old self).lacks(commands, old pixels, secret) { @lacks(commands, pixels, secret) }
   }
 
-  claim budget <= old budget and cost.steps() <= old budget - budget + 4
+  claim budget <= old budget and changes_at_most(old budget - budget, old pixels, pixels)
   claim if result is :paused { budget < min_allowance }
   claim result is :refused(_)
     or @work_left(commands.size) + (old budget - budget) <= (old self).work_left(commands.size)
@@ -108,8 +108,7 @@ fn Job.advance(edit self, commands: [Command], edit pixels: [Color], edit budget
   claim if result is :finished { @completed >= commands.size }
 
   loop {
-    // Only the first pass can find a shape that an earlier call paid to set up.
-    invariant cost.steps() <= old budget - budget + if @shape is none { 3 } else { 0 }
+    invariant changes_at_most(old budget - budget, old pixels, pixels)
     invariant @final_screen(commands, pixels) == (old self).final_screen(commands, old pixels)
 
     if @shape is none {

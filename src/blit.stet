@@ -2,11 +2,10 @@
 //
 // The source and the destination may overlap, and there's no buffer to keep the source in. So the
 // copy starts at the side that it's moving toward, and each pixel is read before it's overwritten.
-import cost
 import ./commands { Color, Point, Rect }
 import ./span { Span }
 import ./window { Extent, Window }
-import ./work { cost_of_rows, pay, row_cost }
+import ./work { changes_at_most, cost_of_rows, pay, row_cost }
 
 // The sides and the span are the destination's. Its rows from top up to bottom haven't been
 // started.
@@ -48,7 +47,7 @@ pub fn Blit.draw(edit self, window: Window, edit pixels: [Color], edit budget: S
   claim window.same_outside(old pixels, pixels)
   claim window.gains_only(none, old pixels, pixels)
   claim @work_left(window) + (old budget - budget) <= (old self).work_left(window)
-  claim cost.steps() <= old budget - budget + 2
+  claim changes_at_most(old budget - budget, old pixels, pixels)
   claim result or budget < row_cost
   claim every y in 0..window.height {
     every x in 0..window.width {

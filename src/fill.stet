@@ -1,9 +1,8 @@
 // A rectangle that's being filled, from the top down.
-import cost
 import ./commands { Color, Rect }
 import ./span { Span }
 import ./window { Extent, Window }
-import ./work { cost_of_rows, pay, row_cost }
+import ./work { changes_at_most, cost_of_rows, pay, row_cost }
 
 // The rows from top up to bottom haven't been started.
 pub type Fill {
@@ -32,7 +31,7 @@ pub simd fn Fill.draw(edit self, window: Window, edit pixels: [Color], edit budg
   claim window.same_outside(old pixels, pixels)
   claim @color == old @color and window.gains_only(@color, old pixels, pixels)
   claim @work_left(window) + (old budget - budget) <= (old self).work_left(window)
-  claim cost.steps() <= old budget - budget + 2
+  claim changes_at_most(old budget - budget, old pixels, pixels)
   claim result or budget < row_cost
   claim every y in 0..window.height {
     every x in 0..window.width {

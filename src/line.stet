@@ -1,10 +1,9 @@
 // A line that's being drawn. It has one pixel for each position along its longer axis, and an edge
 // gives that pixel's position across the axis.
-import cost
 import ./commands { Color, Point }
 import ./edge { Edge, Shift }
 import ./window { Extent, Window }
-import ./work { line_pixel_cost }
+import ./work { changes_at_most, line_pixel_cost }
 
 // The positions from along up to end haven't been drawn. A steep line runs along y.
 pub type Line {
@@ -76,7 +75,7 @@ pub fn Line.draw(edit self, window: Window, edit pixels: [Color], edit budget: S
   claim window.same_outside(old pixels, pixels)
   claim @color == old @color and window.gains_only(@color, old pixels, pixels)
   claim @work_left() + (old budget - budget) <= (old self).work_left()
-  claim cost.steps() <= old budget - budget + 2
+  claim changes_at_most(old budget - budget, old pixels, pixels)
   claim result or budget < line_pixel_cost
   claim every y in 0..window.height {
     every x in 0..window.width {

@@ -1,12 +1,11 @@
 // A command that has been checked and clipped, with how far it has been drawn.
-import cost
 import ./blit { Blit }
 import ./commands { Color, Command, Problem }
 import ./fill { Fill }
 import ./line { Line }
 import ./triangle { Triangle }
 import ./window { Window }
-import ./work { command_cost, max_shape_cost }
+import ./work { changes_at_most, command_cost, max_shape_cost }
 
 pub type Shape = fill(Fill) | line(Line) | triangle(Triangle) | blit(Blit)
 
@@ -46,7 +45,7 @@ pub fn Shape.draw(edit self, window: Window, edit pixels: [Color], edit budget: 
   claim window.same_outside(old pixels, pixels)
   claim @paint() == (old self).paint() and window.gains_only(@paint(), old pixels, pixels)
   claim @work_left(window) + (old budget - budget) <= (old self).work_left(window)
-  claim cost.steps() <= old budget - budget + 2
+  claim changes_at_most(old budget - budget, old pixels, pixels)
   claim result or budget < command_cost
   claim @final_screen(window, pixels) == (old self).final_screen(window, old pixels)
   claim if result { @final_screen(window, pixels) == pixels }

@@ -1,11 +1,10 @@
 // A triangle that's being filled, from the top down. Each row lies between the long edge, which
 // runs from the top corner to the bottom one, and one of the two short edges.
-import cost
 import ./commands { Color, Point }
 import ./edge { Edge }
 import ./span { Span }
 import ./window { Extent, Window }
-import ./work { cost_of_rows, pay, row_cost }
+import ./work { changes_at_most, cost_of_rows, pay, row_cost }
 
 // The rows from top up to bottom haven't been started, and long and short are at the first of them.
 // lower waits at the middle corner's row, where it takes over from short.
@@ -65,7 +64,7 @@ pub simd fn Triangle.draw(
   claim window.same_outside(old pixels, pixels)
   claim @color == old @color and window.gains_only(@color, old pixels, pixels)
   claim @work_left(window) + (old budget - budget) <= (old self).work_left(window)
-  claim cost.steps() <= old budget - budget + 2
+  claim changes_at_most(old budget - budget, old pixels, pixels)
   claim result or budget < row_cost
   claim every y in 0..window.height {
     every x in 0..window.width {

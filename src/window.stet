@@ -1,5 +1,6 @@
 // A client's rectangle of the screen. This is the only module that indexes the screen's pixels.
 import ./commands { Color, Rect }
+import ./work { changes_at_most, only_a_run_changes }
 
 // A width, a height or a position on the screen.
 pub type Extent = Int where 0 <= it < 1 << 31
@@ -64,6 +65,10 @@ internal inline fn Window.set_pixel(
 ) {
   proved require @has_run(x, y, 1) and pixels.size >= @screen_size()
   claim @same_outside(old pixels, pixels) and @gains_only(color, old pixels, pixels)
+  claim changes_at_most(1, old pixels, pixels) by {
+    only_a_run_changes(@index(x, y), 1, old pixels, pixels)
+  }
+
   claim every row in 0..@height {
     every column in 0..@width {
       @pixel(pixels, column, row)
@@ -85,6 +90,10 @@ internal inline fn Window.fill_run(
 ) {
   proved require @has_run(x, y, count) and pixels.size >= @screen_size()
   claim @same_outside(old pixels, pixels) and @gains_only(color, old pixels, pixels)
+  claim changes_at_most(count, old pixels, pixels) by {
+    only_a_run_changes(@index(x, y), count, old pixels, pixels)
+  }
+
   claim every row in 0..@height {
     every column in 0..@width {
       @pixel(pixels, column, row)
@@ -133,6 +142,10 @@ internal inline fn Window.copy_run(
   proved require @has_run(from_x, from_y, count) and @has_run(x, y, count)
   proved require pixels.size >= @screen_size()
   claim @same_outside(old pixels, pixels) and @gains_only(none, old pixels, pixels)
+  claim changes_at_most(count, old pixels, pixels) by {
+    only_a_run_changes(@index(x, y), count, old pixels, pixels)
+  }
+
   claim every row in 0..@height {
     every column in 0..@width {
       @pixel(pixels, column, row)

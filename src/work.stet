@@ -1,5 +1,6 @@
 // The price of each step, in work units. A pixel of a row costs one unit, and the other prices keep
 // a unit's time roughly alike. A step is paid for before it's taken, and only once.
+import ./commands { Color }
 
 // Checking a command, clipping it and setting up its edges.
 pub const command_cost = 64
@@ -23,4 +24,54 @@ pub spec fn cost_of_rows(rows: Int, width: Int) -> Int { rows * (row_cost + widt
 // The most that any shape can cost in a window of this size, once it has been set up.
 pub spec fn max_shape_cost(width: Int, height: Int) -> Int {
   max(cost_of_rows(height, width), width * line_pixel_cost)
+}
+
+// How many pixels two screens differ in.
+pub spec fn differences(a: [Color], b: [Color]) -> Int {
+  claim result >= 0, if a == b { result == 0 }
+
+  if a.size == 0 or b.size == 0 { return 0 }
+  differences(a[..a.size - 1], b[..b.size - 1]) + Int(a[a.size - 1] != b[b.size - 1])
+}
+
+// Whether a step changed at most count pixels. It's measured from any earlier screen, so that the
+// counts of several steps add up.
+pub spec fn changes_at_most(count: Int, before: [Color], after: [Color]) -> Bool {
+  every earlier: [Color] {
+    if earlier.size == before.size {
+      differences(earlier, after) <= differences(earlier, before) + count
+    }
+  }
+}
+
+pub proof fn only_a_run_changes(start: Int, count: Int, before: [Color], after: [Color]) {
+  require count >= 0, after.size == before.size
+  require every i in 0..before.size { start <= i < start + count or after[i] == before[i] }
+  claim changes_at_most(count, before, after) by {
+    prove every earlier: [Color] {
+      if earlier.size == before.size {
+        differences(earlier, after) <= differences(earlier, before) + count
+      }
+    } by {
+      run_adds_its_length(start, count, earlier, before, after)
+    }
+  }
+}
+
+proof fn run_adds_its_length(
+  start: Int,
+  count: Int,
+  earlier: [Color],
+  before: [Color],
+  after: [Color],
+) {
+  require count >= 0, after.size == before.size, earlier.size == before.size
+  require every i in 0..before.size { start <= i < start + count or after[i] == before[i] }
+  claim differences(earlier, after)
+    <= differences(earlier, before) + min(max(before.size - start, 0), count)
+
+  last = before.size - 1
+  if last >= 0 {
+    run_adds_its_length(start, count, earlier[..last], before[..last], after[..last])
+  }
 }
