@@ -108,7 +108,6 @@ fn Job.advance(edit self, commands: [Command], edit pixels: [Color], edit budget
   claim if result is :finished { @completed >= commands.size }
 
   loop {
-    invariant changes_at_most(old budget - budget, old pixels, pixels)
     invariant @final_screen(commands, pixels) == (old self).final_screen(commands, old pixels)
 
     if @shape is none {

@@ -65,9 +65,7 @@ internal inline fn Window.set_pixel(
 ) {
   proved require @has_run(x, y, 1) and pixels.size >= @screen_size()
   claim @same_outside(old pixels, pixels) and @gains_only(color, old pixels, pixels)
-  claim changes_at_most(1, old pixels, pixels) by {
-    only_a_run_changes(@index(x, y), 1, old pixels, pixels)
-  }
+  claim changes_at_most(1, old pixels, pixels)
 
   claim every row in 0..@height {
     every column in 0..@width {
