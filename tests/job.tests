@@ -1,5 +1,5 @@
 import pausedraw { Command, OffScreen, Report, Window, command_cost, min_allowance }
-import ./helpers { expect_model, highest, new_job, new_screen, rect, unlimited }
+import ./helpers { expect_model, highest, new_job, new_screen, point, rect, unlimited }
 
 test "a window has to be within the screen" {
   expect Window.new(8, 6, rect(0, 0, 8, 6)).width == 8
@@ -53,4 +53,35 @@ test "a job stops at a refused command, and stays there" {
 
 test "any commands and any pauses match the model" (commands: List<Command>, allowances: List<u8>) {
   expect_model(commands, allowances.map(n => Size(n)))
+}
+
+test "a finished job carries on with commands that are added" {
+  var job = new_job(), pixels = new_screen()
+  var commands: List<Command> = [:fill(rect(0, 0, 2, 1), 1)]
+  expect job.run(commands, edit pixels, unlimited).status == :finished
+  commands.push(:fill(rect(1, 0, 2, 1), 2))
+  expect job.run(commands, edit pixels, unlimited).status == :finished
+  expect job.completed == 2 and pixels.filter(c => c < 1000) == [1, 2, 2]
+}
+
+test "a command that has been started isn't read again" {
+  var job = new_job(), pixels = new_screen()
+  expect job.run([:fill(rect(0, 0, 2, 1), 1)], edit pixels, command_cost).status == :paused
+  expect job.run([:fill(rect(0, 0, 9, 9), 2)], edit pixels, unlimited).status == :finished
+  expect pixels.filter(c => c < 1000) == [1, 1]
+}
+
+fn is_plain<T: Plain>(_value: T) -> Bool { true }
+
+test "a job neither owns nor borrows memory" { expect is_plain(new_job()) }
+
+test "the prices are those in README.md" {
+  var job = new_job(), pixels = new_screen()
+  commands: List<Command> = [
+    :line(point(0, 0), point(4, 2), 1),
+    :copy(rect(0, 0, 5, 2), point(8, 0)),
+  ]
+
+  expect job.run(commands, edit pixels, unlimited).spent == (64 + 5 * 8) + (64 + 2 * (16 + 3))
+  expect min_allowance == 64
 }
