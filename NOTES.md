@@ -14,3 +14,12 @@ SPEC.md is a short brief. These are the choices that its owner may want to chang
 5. A client never sees a pixel from outside its rectangle.
 6. No list of commands can crash the server, or make it allocate memory.
 7. A shape covers exactly the pixels that its geometry says, however much of it is clipped.
+
+## Other rules
+- A job keeps its window for life. To move or resize a window, start a new job on the commands from `completed` on, which begins a half-drawn command again. Finish a half-done overlapping copy first, since it has overwritten some of its source.
+- Commands may be added to the end of the list between calls, even after the job has finished.
+- A command is read once, when it's started. Changing it afterward doesn't affect what's drawn.
+- Each call that meets a refused command pays to check it again.
+- A rectangle with no width or no height is accepted anywhere, and draws nothing.
+- A triangle pays for each of its rows that's level with the window, even where that row is empty or off to one side. One that's wholly to one side pays for none.
+- Nothing stops two windows from overlapping. Keeping clients apart is the server's choice.
