@@ -1,3 +1,4 @@
+import bytes
 import pausedraw { Command, OffScreen, Report, Window, command_cost, min_allowance }
 import ./helpers { expect_model, highest, new_job, new_screen, point, rect, unlimited }
 
@@ -74,6 +75,14 @@ test "a command that has been started isn't read again" {
 fn is_plain<T: Plain>(_value: T) -> Bool { true }
 
 test "a job neither owns nor borrows memory" { expect is_plain(new_job()) }
+
+// A plain value has one size whatever it holds. memory_size goes by a development build's layout,
+// which is 8 bytes more than an optimized one's. The long list spreads out what it adds for an
+// allocation, which would hide a new field.
+test "a job takes the 224 bytes that README.md says" {
+  jobs = List.filled(10_000, new_job())
+  expect bytes.memory_size(jobs).map(size => size / jobs.size) == 224
+}
 
 test "the prices are those in README.md" {
   var job = new_job(), pixels = new_screen()
