@@ -9,7 +9,7 @@ must not panic
 import ./src/commands as requests
 import ./src/shape { Shape, problem_with }
 import ./src/window as windows
-import ./src/work { changes_at_most, differences, max_shape_cost, pay }
+import ./src/work { changes_at_most, covers_steps, differences, max_shape_cost, pay }
 
 pub type Color = requests.Color
 pub type Command = requests.Command
@@ -63,6 +63,11 @@ pub fn Job.run(edit self, commands: [Command], edit pixels: [Color], allowance: 
   // No pixel is changed without being paid for.
   claim differences(old pixels, pixels) <= result.spent
 
+  // Nor is any step taken, apart from going on with a row that an earlier call paid to start.
+  claim covers_steps(result.spent + row_cost)
+  claim before Window.fill_run(count: count) { count <= allowance }
+  claim before Window.copy_run(count: count) { count <= allowance }
+
   // Each unit that it spends brings the end of the list closer.
   claim result.status is :refused(_)
     or @work_left(commands.size) + result.spent <= (old self).work_left(commands.size)
@@ -100,6 +105,7 @@ fn Job.advance(edit self, commands: [Command], edit pixels: [Color], edit budget
   }
 
   claim budget <= old budget and changes_at_most(old budget - budget, old pixels, pixels)
+  claim covers_steps(old budget - budget + row_cost)
   claim if result is :paused { budget < min_allowance }
   claim result is :refused(_)
     or @work_left(commands.size) + (old budget - budget) <= (old self).work_left(commands.size)
@@ -108,6 +114,7 @@ fn Job.advance(edit self, commands: [Command], edit pixels: [Color], edit budget
   claim if result is :finished { @completed >= commands.size }
 
   loop {
+    invariant covers_steps(old budget - budget + if @shape is none { row_cost } else { 0 })
     invariant @final_screen(commands, pixels) == (old self).final_screen(commands, old pixels)
 
     if @shape is none {

@@ -5,7 +5,7 @@
 import ./commands { Color, Point, Rect }
 import ./span { Span }
 import ./window { Extent, Window }
-import ./work { changes_at_most, cost_of_rows, pay, row_cost }
+import ./work { changes_at_most, cost_of_rows, covers_steps, pay, row_cost }
 
 // The sides and the span are the destination's. Its rows from top up to bottom haven't been
 // started.
@@ -48,6 +48,7 @@ pub fn Blit.draw(edit self, window: Window, edit pixels: [Color], edit budget: S
   claim window.gains_only(none, old pixels, pixels)
   claim @work_left(window) + (old budget - budget) <= (old self).work_left(window)
   claim changes_at_most(old budget - budget, old pixels, pixels)
+  claim covers_steps(old budget - budget + (old self).prepaid())
   claim result or budget < row_cost
   claim every y in 0..window.height {
     every x in 0..window.width {
@@ -58,6 +59,7 @@ pub fn Blit.draw(edit self, window: Window, edit pixels: [Color], edit budget: S
 
   loop {
     invariant @fits(window) and budget <= old budget
+    invariant covers_steps(old budget - budget + (old self).prepaid() - @prepaid())
     invariant every y in 0..window.height {
       every x in 0..window.width {
         @outcome(window, pixels, x, y) == (old self).outcome(window, old pixels, x, y)
@@ -100,6 +102,8 @@ pub spec fn Blit.fits(self, window: Window) -> Bool {
 pub spec fn Blit.work_left(self, window: Window) -> Int {
   @span.size() + cost_of_rows(@bottom - @top, window.width)
 }
+
+pub spec fn Blit.prepaid(self) -> Int { @span.prepaid() }
 
 // The color that a pixel will have once this has been drawn to its end.
 pub spec fn Blit.outcome(self, window: Window, pixels: [Color], x: Int, y: Int) -> Color {

@@ -2,7 +2,7 @@
 import ./commands { Color, Rect }
 import ./span { Span }
 import ./window { Extent, Window }
-import ./work { changes_at_most, cost_of_rows, pay, row_cost }
+import ./work { changes_at_most, cost_of_rows, covers_steps, pay, row_cost }
 
 // The rows from top up to bottom haven't been started.
 pub type Fill {
@@ -32,6 +32,7 @@ pub simd fn Fill.draw(edit self, window: Window, edit pixels: [Color], edit budg
   claim @color == old @color and window.gains_only(@color, old pixels, pixels)
   claim @work_left(window) + (old budget - budget) <= (old self).work_left(window)
   claim changes_at_most(old budget - budget, old pixels, pixels)
+  claim covers_steps(old budget - budget + (old self).prepaid())
   claim result or budget < row_cost
   claim every y in 0..window.height {
     every x in 0..window.width {
@@ -42,6 +43,7 @@ pub simd fn Fill.draw(edit self, window: Window, edit pixels: [Color], edit budg
 
   loop {
     invariant @fits(window) and budget <= old budget
+    invariant covers_steps(old budget - budget + (old self).prepaid() - @prepaid())
     invariant every y in 0..window.height {
       every x in 0..window.width {
         @outcome(window, pixels, x, y) == (old self).outcome(window, old pixels, x, y)
@@ -67,6 +69,8 @@ pub spec fn Fill.fits(self, window: Window) -> Bool {
 pub spec fn Fill.work_left(self, window: Window) -> Int {
   @span.size() + cost_of_rows(@bottom - @top, window.width)
 }
+
+pub spec fn Fill.prepaid(self) -> Int { @span.prepaid() }
 
 // The color that a pixel will have once this has been drawn to its end.
 pub spec fn Fill.outcome(self, window: Window, pixels: [Color], x: Int, y: Int) -> Color {

@@ -3,7 +3,7 @@
 import ./commands { Color, Point }
 import ./edge { Edge, Shift }
 import ./window { Extent, Window }
-import ./work { changes_at_most, line_pixel_cost }
+import ./work { changes_at_most, covers_steps, line_pixel_cost }
 
 // The positions from along up to end haven't been drawn. A steep line runs along y.
 pub type Line {
@@ -76,6 +76,7 @@ pub fn Line.draw(edit self, window: Window, edit pixels: [Color], edit budget: S
   claim @color == old @color and window.gains_only(@color, old pixels, pixels)
   claim @work_left() + (old budget - budget) <= (old self).work_left()
   claim changes_at_most(old budget - budget, old pixels, pixels)
+  claim covers_steps(old budget - budget)
   claim result or budget < line_pixel_cost
   claim every y in 0..window.height {
     every x in 0..window.width {
@@ -91,6 +92,8 @@ pub fn Line.draw(edit self, window: Window, edit pixels: [Color], edit budget: S
 
   // A line that has left the window never comes back.
   while @along < stop and 0 <= @across.position < breadth {
+    invariant covers_steps((@along - start) * line_pixel_cost)
+
     (x, y) = if @is_steep { (@across.position, @along) } else { (@along, @across.position) }
     window.set_pixel(edit pixels, x, y, @color)
     @along += 1

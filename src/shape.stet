@@ -5,7 +5,7 @@ import ./fill { Fill }
 import ./line { Line }
 import ./triangle { Triangle }
 import ./window { Window }
-import ./work { changes_at_most, command_cost, max_shape_cost }
+import ./work { changes_at_most, command_cost, covers_steps, max_shape_cost }
 
 pub type Shape = fill(Fill) | line(Line) | triangle(Triangle) | blit(Blit)
 
@@ -27,7 +27,7 @@ pub fn Shape.start(command: Command, window: Window) -> Shape? {
   proved require problem_with(command, window) is none
   claim if result is some(shape) { shape.fits(window) and shape.paint() == command.paint() }
   claim if result is some(shape) {
-    shape.work_left(window) <= max_shape_cost(window.width, window.height)
+    shape.work_left(window) <= max_shape_cost(window.width, window.height) and shape.prepaid() == 0
   }
 
   match command {
@@ -46,6 +46,7 @@ pub fn Shape.draw(edit self, window: Window, edit pixels: [Color], edit budget: 
   claim @paint() == (old self).paint() and window.gains_only(@paint(), old pixels, pixels)
   claim @work_left(window) + (old budget - budget) <= (old self).work_left(window)
   claim changes_at_most(old budget - budget, old pixels, pixels)
+  claim covers_steps(old budget - budget + (old self).prepaid())
   claim result or budget < command_cost
   claim @final_screen(window, pixels) == (old self).final_screen(window, old pixels)
   claim if result { @final_screen(window, pixels) == pixels }
@@ -87,6 +88,16 @@ pub spec fn Shape.work_left(self, window: Window) -> Int {
     :line(line) => line.work_left()
     :triangle(triangle) => triangle.work_left(window)
     :blit(blit) => blit.work_left(window)
+  }
+}
+
+// What an earlier call paid to start the row that it paused in.
+pub spec fn Shape.prepaid(self) -> Int {
+  match self {
+    :fill(fill) => fill.prepaid()
+    :line(_) => 0
+    :triangle(triangle) => triangle.prepaid()
+    :blit(blit) => blit.prepaid()
   }
 }
 

@@ -1,6 +1,7 @@
 // The part of a row that's still to be drawn. This is what lets a shape pause in mid-row.
 import ./commands { Color }
 import ./window { Extent, Window }
+import ./work { row_cost }
 
 pub data Span { y: Extent = 0, left: Extent = 0, right: Extent = 0 }
 
@@ -27,5 +28,10 @@ pub spec fn Span.fits(self, window: Window) -> Bool {
 }
 
 pub spec fn Span.size(self) -> Int { @right - @left }
+
+// What has been paid to start this row, if some of it is still to be drawn.
+pub spec fn Span.prepaid(self) -> Int {
+  if @is_empty() { 0 } else { row_cost }
+}
 
 pub spec fn Span.has(self, x: Int, y: Int) -> Bool { y == @y and @left <= x < @right }

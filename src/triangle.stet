@@ -4,7 +4,7 @@ import ./commands { Color, Point }
 import ./edge { Edge }
 import ./span { Span }
 import ./window { Extent, Window }
-import ./work { changes_at_most, cost_of_rows, pay, row_cost }
+import ./work { changes_at_most, cost_of_rows, covers_steps, pay, row_cost }
 
 // The rows from top up to bottom haven't been started, and long and short are at the first of them.
 // lower waits at the middle corner's row, where it takes over from short.
@@ -65,6 +65,7 @@ pub simd fn Triangle.draw(
   claim @color == old @color and window.gains_only(@color, old pixels, pixels)
   claim @work_left(window) + (old budget - budget) <= (old self).work_left(window)
   claim changes_at_most(old budget - budget, old pixels, pixels)
+  claim covers_steps(old budget - budget + (old self).prepaid())
   claim result or budget < row_cost
   claim every y in 0..window.height {
     every x in 0..window.width {
@@ -75,6 +76,7 @@ pub simd fn Triangle.draw(
 
   loop {
     invariant @fits(window) and budget <= old budget
+    invariant covers_steps(old budget - budget + (old self).prepaid() - @prepaid())
     invariant every y in 0..window.height {
       every x in 0..window.width {
         @outcome(window, pixels, x, y) == (old self).outcome(window, old pixels, x, y)
@@ -112,6 +114,8 @@ pub spec fn Triangle.fits(self, window: Window) -> Bool {
 pub spec fn Triangle.work_left(self, window: Window) -> Int {
   @span.size() + cost_of_rows(@bottom - @top, window.width)
 }
+
+pub spec fn Triangle.prepaid(self) -> Int { @span.prepaid() }
 
 // The color that a pixel will have once this has been drawn to its end.
 pub spec fn Triangle.outcome(self, window: Window, pixels: [Color], x: Int, y: Int) -> Color {

@@ -1,6 +1,9 @@
 // The price of each step, in work units. A pixel of a row costs one unit, and the other prices keep
 // a unit's time roughly alike. A step is paid for before it's taken, and only once.
 import ./commands { Color }
+import ./edge { Edge }
+import ./shape { Shape, problem_with }
+import ./window { Window }
 
 // Checking a command, clipping it and setting up its edges.
 pub const command_cost = 64
@@ -24,6 +27,18 @@ pub spec fn cost_of_rows(rows: Int, width: Int) -> Int { rows * (row_cost + widt
 // The most that any shape can cost in a window of this size, once it has been set up.
 pub spec fn max_shape_cost(width: Int, height: Int) -> Int {
   max(cost_of_rows(height, width), width * line_pixel_cost)
+}
+
+// Whether this many units cover the steps that a call has really taken, even those that changed no
+// pixel. A claim can count calls but can't add up their arguments, so this leaves out the pixels of
+// rows.
+pub spec fn covers_steps(units: Int) -> Bool {
+  commands = max(problem_with.calls.size, Shape.start.calls.size)
+  rows = Window.fill_run.calls.size + Window.copy_run.calls.size
+
+  // An edge moves once for a pixel of a line, and two move for a row of a triangle.
+  commands * command_cost + rows * row_cost + Window.set_pixel.calls.size * line_pixel_cost <= units
+    and Edge.step.calls.size * line_pixel_cost <= units
 }
 
 // How many pixels two screens differ in.
