@@ -1,0 +1,74 @@
+// Makes calls on hostile lists, for test/instructions.py to count their instructions. It prints a
+// line for each call, with the units that it spent and the list's name.
+import pausedraw { Color, Command, Extent, Job, Point, Rect, Window }
+
+const lowest = i32.min_value()
+const highest = i32.max_value()
+const list_size = 20_000
+
+// The small ones leave no room to hide work in, and the large one moves well along the list.
+const allowances: [Size] = [0, 1, 8, 16, 63, 64, 65, 80, 81, 200, 1000, 10_000, 300_000]
+const rounds = 5
+
+fn point(x: Int, y: Int) -> Point { Point { x: i32(x), y: i32(y) } }
+
+fn rect(x: Int, y: Int, width: Int, height: Int) -> Rect {
+  Rect { x: i32(x), y: i32(y), width: i32(width), height: i32(height) }
+}
+
+// Each is repeated to make a list.
+fn hostile_commands(width: Extent, height: Extent) -> List<(Text, Command)> {
+  (far, corner) = (point(lowest, lowest), point(highest, highest))
+  [
+    ("huge fills", :fill(rect(-1000, -1000, highest, highest), 1)),
+    ("fills in the blank color", :fill(rect(0, 0, width, height), 0)),
+    ("thin fills", :fill(rect(1, -1000, 1, highest), 1)),
+    ("empty fills", :fill(rect(0, 0, 0, highest), 1)),
+    ("refused fills", :fill(rect(0, 0, -1, highest), 1)),
+    ("copies down and right", :copy(rect(0, 0, width, height), point(1, 1))),
+    ("copies left", :copy(rect(0, 0, width, height), point(-1, 0))),
+    ("copies in place", :copy(rect(0, 0, width, height), point(0, 0))),
+    ("thin copies", :copy(rect(0, 0, 1, height), point(1, 0))),
+    ("hidden copies", :copy(rect(0, 0, width, height), far)),
+    ("diagonal lines", :line(far, corner, 1)),
+    ("flat lines", :line(point(lowest, 0), point(highest, 2), 1)),
+    ("steep lines", :line(point(2, lowest), point(0, highest), 1)),
+    ("lines that enter late", :line(point(0, -100_000), point(width * 2, 100_000), 1)),
+    ("lines that miss", :line(point(lowest, 5), point(5, lowest), 1)),
+    ("huge triangles", :triangle(far, corner, point(highest, lowest), 1)),
+    ("thin triangles", :triangle(point(1, lowest), point(3, lowest), point(1, highest), 1)),
+    ("triangles with empty rows", :triangle(far, point(lowest, 1), point(1, highest), 1)),
+    ("triangles of two rows", :triangle(far, point(1, 1), point(lowest, 2), 1)),
+    ("hidden triangles", :triangle(far, point(highest, lowest), point(0, 0), 1)),
+  ]
+}
+
+// The script finds this function by its name. `simd` keeps it from being inlined.
+simd fn counted_call(
+  edit job: Job,
+  commands: [Command],
+  edit pixels: [Color],
+  allowance: Size,
+) -> Size {
+  job.run(commands, edit pixels, allowance).spent
+}
+
+fn call_on_screen(width: Extent, height: Extent) {
+  window = Window.new(width, height, rect(0, 0, width, height))
+  for (name, command) in hostile_commands(width, height) {
+    commands = List.filled(list_size, command)
+    var job = Job.new(window), pixels = List.filled(window.screen_size(), Color(0))
+    for _ in 0..rounds {
+      for allowance in allowances {
+        spent = counted_call(edit job, commands, edit pixels, allowance)
+        Console.print("{spent} {name}, {width} x {height}")
+      }
+    }
+  }
+}
+
+fn main() {
+  call_on_screen(640, 480)
+  call_on_screen(300_000, 3)
+  call_on_screen(3, 300_000)
+}
