@@ -7,6 +7,7 @@ pub module
 must not panic
 
 import ./src/commands as requests
+import ./src/meaning { refusal }
 import ./src/shape { Shape, problem_with }
 import ./src/window as windows
 import ./src/work { changes_at_most, covers_steps, differences, max_shape_cost, pay }
@@ -75,7 +76,8 @@ pub fn Job.run(edit self, commands: [Command], edit pixels: [Color], allowance: 
   // It only stops for good at the end of the list, or at a command that has a problem.
   claim if result.status is :finished { @completed >= commands.size }
   claim if result.status is :refused(problem) {
-    @completed < commands.size and problem_with(commands[@completed], @window) == problem
+    @completed < commands.size
+      and refusal(commands[@completed], @window.width, @window.height) == problem
   }
 
   // Where it pauses makes no difference to the final pixels.

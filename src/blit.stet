@@ -3,6 +3,7 @@
 // The source and the destination may overlap, and there's no buffer to keep the source in. So the
 // copy starts at the side that it's moving toward, and each pixel is read before it's overwritten.
 import ./commands { Color, Point, Rect }
+import ./meaning { copied_from }
 import ./span { Span }
 import ./window { Extent, Window }
 import ./work { changes_at_most, cost_of_rows, covers_steps, pay, row_cost }
@@ -25,6 +26,12 @@ pub type Blit {
 pub fn Blit.start(window: Window, source: Rect, to: Point) -> Blit? {
   proved require source.is_empty() or source.is_within(window.width, window.height)
   claim if result is some(blit) { blit.fits(window) }
+  claim every y in 0..window.height {
+    every x in 0..window.width {
+      copied_from(source, to, x, y)
+        == if result is some(blit) { blit.source_of(x, y) } else { none }
+    }
+  }
 
   (left, right) = (window.clip_x(to.x), window.clip_x(Int(to.x) + source.width))
   (top, bottom) = (window.clip_y(to.y), window.clip_y(Int(to.y) + source.height))
@@ -105,8 +112,14 @@ pub spec fn Blit.work_left(self, window: Window) -> Int {
 
 pub spec fn Blit.prepaid(self) -> Int { @span.prepaid() }
 
+// Where this pixel is still to be copied from, if it is.
+pub spec fn Blit.source_of(self, x: Int, y: Int) -> (Int, Int)? {
+  is_pending = @span.has(x, y) or (@left <= x < @right and @top <= y < @bottom)
+  if is_pending { (x - @dx, y - @dy) } else { none }
+}
+
 // The color that a pixel will have once this has been drawn to its end.
 pub spec fn Blit.outcome(self, window: Window, pixels: [Color], x: Int, y: Int) -> Color {
-  is_pending = @span.has(x, y) or (@left <= x < @right and @top <= y < @bottom)
-  if is_pending { window.pixel(pixels, x - @dx, y - @dy) } else { window.pixel(pixels, x, y) }
+  (from_x, from_y) = @source_of(x, y) else (x, y)
+  window.pixel(pixels, from_x, from_y)
 }

@@ -1,5 +1,6 @@
 // A rectangle that's being filled, from the top down.
 import ./commands { Color, Rect }
+import ./meaning { rect_covers }
 import ./span { Span }
 import ./window { Extent, Window }
 import ./work { changes_at_most, cost_of_rows, covers_steps, pay, row_cost }
@@ -17,6 +18,11 @@ pub type Fill {
 // Returns none if nothing of it is visible.
 pub fn Fill.start(window: Window, area: Rect, color: Color) -> Fill? {
   claim if result is some(fill) { fill.fits(window) and fill.color == color }
+  claim every y in 0..window.height {
+    every x in 0..window.width {
+      (result is some(fill) and fill.is_pending(x, y)) == rect_covers(area, x, y)
+    }
+  }
 
   (left, right) = (window.clip_x(area.x), window.clip_x(area.right()))
   (top, bottom) = (window.clip_y(area.y), window.clip_y(area.bottom()))
@@ -72,8 +78,12 @@ pub spec fn Fill.work_left(self, window: Window) -> Int {
 
 pub spec fn Fill.prepaid(self) -> Int { @span.prepaid() }
 
+// Whether this pixel is still to be drawn.
+pub spec fn Fill.is_pending(self, x: Int, y: Int) -> Bool {
+  @span.has(x, y) or (@left <= x < @right and @top <= y < @bottom)
+}
+
 // The color that a pixel will have once this has been drawn to its end.
 pub spec fn Fill.outcome(self, window: Window, pixels: [Color], x: Int, y: Int) -> Color {
-  is_pending = @span.has(x, y) or (@left <= x < @right and @top <= y < @bottom)
-  if is_pending { @color } else { window.pixel(pixels, x, y) }
+  if @is_pending(x, y) { @color } else { window.pixel(pixels, x, y) }
 }

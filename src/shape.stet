@@ -3,6 +3,7 @@ import ./blit { Blit }
 import ./commands { Color, Command, Problem }
 import ./fill { Fill }
 import ./line { Line }
+import ./meaning { refusal }
 import ./triangle { Triangle }
 import ./window { Window }
 import ./work { changes_at_most, command_cost, covers_steps, max_shape_cost }
@@ -11,6 +12,8 @@ pub type Shape = fill(Fill) | line(Line) | triangle(Triangle) | blit(Blit)
 
 // Returns why the command can't be run in this window, if it can't.
 pub fn problem_with(command: Command, window: Window) -> Problem? {
+  claim result == refusal(command, window.width, window.height)
+
   match command {
     :fill(area, _) => if area.has_negative_size() { :negative_size } else { none }
     :line(_, _, _) | :triangle(_, _, _, _) => none

@@ -1,0 +1,29 @@
+// What each command means, from README.md's words. The claims judge the code by this, so it mustn't
+// call any of the code, not even a helper such as Rect.right.
+import ./commands { Command, Point, Problem, Rect }
+
+// Why a command has to be refused in a window of this size. Any other has to be accepted.
+pub spec fn refusal(command: Command, width: Int, height: Int) -> Problem? {
+  match command {
+    :fill(area, _) => if area.width < 0 or area.height < 0 { :negative_size } else { none }
+    :line(_, _, _) | :triangle(_, _, _, _) => none
+    :copy(source, _) => {
+      if source.width < 0 or source.height < 0 { return :negative_size }
+      reads_inside = every y in source.y..source.y + source.height {
+        every x in source.x..source.x + source.width { 0 <= x < width and 0 <= y < height }
+      }
+
+      if reads_inside { none } else { :source_outside }
+    }
+  }
+}
+
+pub spec fn rect_covers(area: Rect, x: Int, y: Int) -> Bool {
+  0 <= x - area.x < area.width and 0 <= y - area.y < area.height
+}
+
+// The position that a copy takes this pixel from, or none if it leaves the pixel alone.
+pub spec fn copied_from(source: Rect, to: Point, x: Int, y: Int) -> (Int, Int)? {
+  (from_x, from_y) = (source.x + (x - to.x), source.y + (y - to.y))
+  if rect_covers(source, from_x, from_y) { (from_x, from_y) } else { none }
+}
