@@ -19,6 +19,7 @@ pub type Edge {
 pub fn Edge.after(steps: Shift, origin: i32, shift: Shift, length: Shift, bias: Shift) -> Edge {
   require 0 <= steps <= length, length > 0
   claim every more in 0..=length { result.can_take(more) }
+  claim result.track().follows(origin * length + shift * steps + bias, shift, length)
 
   // The product can take 65 bits.
   travel = i128(shift) * steps + bias
@@ -84,4 +85,37 @@ pub spec fn Track.position_after(self, steps: Int) -> Int {
 pub spec fn Track.reaches(self, target: Int, steps: Int, size: Int) -> Bool {
   0 <= @position < size
     and if steps <= 0 { @position == target } else { @next().reaches(target, steps - 1, size) }
+}
+
+// Whether its exact position is numerator / length, and each step adds shift / length.
+pub spec fn Track.follows(self, numerator: Int, shift: Int, length: Int) -> Bool {
+  @length == length
+    and 0 <= @fraction < length
+    and 0 <= @fraction_step < length
+    and @position * length + @fraction == numerator
+    and @whole_step * length + @fraction_step == shift
+}
+
+// Steps gather no error, so a track is always at its exact position, rounded down.
+pub proof fn stays_exact(track: Track, numerator: Int, shift: Int, length: Int, steps: Int) {
+  require track.follows(numerator, shift, length), steps >= 0
+  claim 0 <= numerator + shift * steps - track.position_after(steps) * length < length
+
+  if steps > 0 {
+    stays_exact(track.next(), numerator + shift, shift, length, steps - 1)
+  }
+}
+
+// A track never turns back, so it stays in a range between any two positions that are in it.
+pub proof fn never_turns(track: Track, target: Int, steps: Int, size: Int) {
+  require steps >= 0
+  claim track.reaches(target, steps, size)
+    == (0 <= track.position < size and 0 <= target < size and track.position_after(steps) == target)
+  claim if track.whole_step >= 0 {
+    track.position_after(steps) >= track.position
+  } else {
+    track.position_after(steps) <= track.position
+  }
+
+  if steps > 0 { never_turns(track.next(), target, steps - 1, size) }
 }

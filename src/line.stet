@@ -1,7 +1,10 @@
 // A line that's being drawn. It has one pixel for each position along its longer axis, and an edge
 // gives that pixel's position across the axis.
+part proofs/line
+
 import ./commands { Color, Point }
-import ./edge { Edge, Shift }
+import ./edge { Edge, Shift, Track, never_turns, stays_exact }
+import ./meaning { is_nearest, line_covers }
 import ./window { Extent, Window }
 import ./work { changes_at_most, covers_steps, line_pixel_cost }
 
@@ -17,18 +20,51 @@ pub type Line {
 // Returns none if it's plain that nothing of the line is visible.
 pub fn Line.start(window: Window, from: Point, to: Point, color: Color) -> Line? {
   claim if result is some(line) { line.fits(window) and line.color == color }
+  claim every y in 0..window.height {
+    every x in 0..window.width {
+      (result is some(line) and line.is_pending(window, x, y)) == line_covers(from, to, x, y)
+    }
+  }
 
   is_steep = (Int(to.y) - from.y).abs() > (Int(to.x) - from.x).abs()
-
-  // From here on x is the longer axis, and the line runs toward greater x whichever end came first.
-  (a, b) = if is_steep { (transposed(from), transposed(to)) } else { (from, to) }
-  (width, height) = if is_steep {
-    (window.height, window.width)
+  if is_steep {
+    Line.clipped(transposed(from), transposed(to), window.height, window.width, is_steep, color)
   } else {
-    (window.width, window.height)
+    Line.clipped(from, to, window.width, window.height, is_steep, color)
+  }
+}
+
+// Here x is the longer axis. The line runs toward greater x, whichever end came first.
+inline fn Line.clipped(
+  a: Point,
+  b: Point,
+  width: Extent,
+  height: Extent,
+  is_steep: Bool,
+  color: Color,
+) -> Line? {
+  proved require (Int(b.y) - a.y).abs() <= (Int(b.x) - a.x).abs()
+  claim if result is some(line) {
+    line.along <= line.end <= width and line.is_steep == is_steep and line.color == color
+  }
+
+  claim every y in 0..height {
+    every x in 0..width {
+      (result is some(line) and line.reaches(x, y, height))
+        == is_nearest(Int(b.x) - a.x, Int(b.y) - a.y, x - a.x, y - a.y)
+    }
   }
 
   (first, last) = if a.x <= b.x { (a, b) } else { (b, a) }
+  prove every y in 0..height {
+    every x in 0..width {
+      is_nearest(Int(b.x) - a.x, Int(b.y) - a.y, x - a.x, y - a.y) == steps_to(first, last, x, y)
+        and if steps_to(first, last, x, y) { min(first.y, last.y) <= y <= max(first.y, last.y) }
+    }
+  } by {
+    rounds_to_nearest(a, b, first, last, x, y)
+  }
+
   if max(first.y, last.y) < 0 or min(first.y, last.y) >= height { return none }
 
   // A line of one pixel never takes a step, so any length will do for it.
@@ -38,16 +74,26 @@ pub fn Line.start(window: Window, from: Point, to: Point, color: Color) -> Line?
   // A bias of half a pixel rounds to the nearest.
   bias = length / 2
   hidden = steps_to_enter(first.y, height, shift, length, bias)
+  prove every y in 0..height {
+    every x in 0..width {
+      if steps_to(first, last, x, y) { x >= first.x + hidden }
+    }
+  }
+
   end = min(Int(last.x) + 1, width)
   if end <= 0 or hidden >= end - first.x { return none }
   along = max(first.x + hidden, 0)
-  Line {
-    color,
-    is_steep,
-    along,
-    end,
-    across: Edge.after(along - first.x, first.y, shift, length, bias),
+  across = Edge.after(along - first.x, first.y, shift, length, bias)
+  prove every y in 0..height {
+    every x in along..end {
+      across.track().reaches(y, x - along, height) == steps_to(first, last, x, y)
+    }
+  } by {
+    ramp = Ramp { origin: first.y, shift, length, bias }
+    reaches_the_rest(across.track(), ramp, height, hidden, along - first.x, x - first.x, y)
   }
+
+  Line { color, is_steep, along, end, across }
 }
 
 fn transposed(point: Point) -> Point { Point { x: point.y, y: point.x } }
@@ -57,7 +103,7 @@ fn transposed(point: Point) -> Point { Point { x: point.y, y: point.x } }
 fn steps_to_enter(origin: i32, size: Extent, shift: Shift, length: Shift, bias: Shift) -> Int {
   require length > 0, 0 <= bias < length
   require origin >= 0 or shift > 0, origin < size or shift < 0
-  claim result >= 0
+  claim Ramp { origin, shift, length, bias }.enters_after(result, size)
 
   if origin < 0 {
     (-Int(origin) * length - bias).ceil_div(shift)
@@ -111,9 +157,16 @@ pub spec fn Line.fits(self, window: Window) -> Bool {
 
 pub spec fn Line.work_left(self) -> Int { (@end - @along) * line_pixel_cost }
 
+// Whether this pixel is still to be drawn.
+pub spec fn Line.is_pending(self, window: Window, x: Int, y: Int) -> Bool {
+  if @is_steep { @reaches(y, x, window.width) } else { @reaches(x, y, window.height) }
+}
+
+spec fn Line.reaches(self, along: Int, across: Int, breadth: Int) -> Bool {
+  @along <= along < @end and @across.track().reaches(across, along - @along, breadth)
+}
+
 // The color that a pixel will have once this has been drawn to its end.
 pub spec fn Line.outcome(self, window: Window, pixels: [Color], x: Int, y: Int) -> Color {
-  (along, across, breadth) = if @is_steep { (y, x, window.width) } else { (x, y, window.height) }
-  is_pending = @along <= along < @end and @across.track().reaches(across, along - @along, breadth)
-  if is_pending { @color } else { window.pixel(pixels, x, y) }
+  if @is_pending(window, x, y) { @color } else { window.pixel(pixels, x, y) }
 }

@@ -27,3 +27,22 @@ pub spec fn copied_from(source: Rect, to: Point, x: Int, y: Int) -> (Int, Int)? 
   (from_x, from_y) = (source.x + (x - to.x), source.y + (y - to.y))
   if rect_covers(source, from_x, from_y) { (from_x, from_y) } else { none }
 }
+
+pub spec fn line_covers(from: Point, to: Point, x: Int, y: Int) -> Bool {
+  (dx, dy) = (Int(to.x) - from.x, Int(to.y) - from.y)
+  if dx.abs() >= dy.abs() {
+    is_nearest(dx, dy, x - from.x, y - from.y)
+  } else {
+    is_nearest(dy, dx, y - from.y, x - from.x)
+  }
+}
+
+// Whether a pixel is between the ends of the line from (0, 0) to (run, rise), and is the nearest to
+// it across its longer axis. Of two that are as near, it's the one that's further down or right.
+pub spec fn is_nearest(run: Int, rise: Int, along: Int, across: Int) -> Bool {
+  if run == 0 { return along == 0 and across == 0 }
+
+  // How far the pixel is past the true line, times the line's length.
+  miss = across * run.abs() - along.abs() * rise
+  min(run, 0) <= along <= max(run, 0) and -run.abs() < 2 * miss <= run.abs()
+}
