@@ -46,3 +46,18 @@ pub spec fn is_nearest(run: Int, rise: Int, along: Int, across: Int) -> Bool {
   miss = across * run.abs() - along.abs() * rise
   min(run, 0) <= along <= max(run, 0) and -run.abs() < 2 * miss <= run.abs()
 }
+
+// A pixel's center is inside a triangle if an odd number of the sides pass to its left.
+pub spec fn triangle_covers(a: Point, b: Point, c: Point, x: Int, y: Int) -> Bool {
+  sides = Int(passes_left(a, b, x, y)) + Int(passes_left(b, c, x, y)) + Int(passes_left(c, a, x, y))
+  sides % 2 == 1
+}
+
+// Whether a side crosses the pixel's row at its center, or to the left of that.
+pub spec fn passes_left(one: Point, other: Point, x: Int, y: Int) -> Bool {
+  (top, bottom) = if one.y <= other.y { (one, other) } else { (other, one) }
+
+  // The center, in half pixels from the top end.
+  (right, down) = (2 * (x - top.x) + 1, 2 * (y - top.y) + 1)
+  top.y <= y < bottom.y and down * (Int(bottom.x) - top.x) <= right * (Int(bottom.y) - top.y)
+}

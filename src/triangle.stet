@@ -1,7 +1,10 @@
 // A triangle that's being filled, from the top down. Each row lies between the long edge, which
 // runs from the top corner to the bottom one, and one of the two short edges.
+part proofs/triangle
+
 import ./commands { Color, Point }
-import ./edge { Edge }
+import ./edge { Edge, Track, stays_exact }
+import ./meaning { passes_left, triangle_covers }
 import ./span { Span }
 import ./window { Extent, Window }
 import ./work { changes_at_most, cost_of_rows, covers_steps, pay, row_cost }
@@ -22,6 +25,19 @@ pub type Triangle {
 // Returns none if it's plain that nothing of the triangle is visible.
 pub fn Triangle.start(window: Window, p: Point, q: Point, r: Point, color: Color) -> Triangle? {
   claim if result is some(triangle) { triangle.fits(window) and triangle.color == color }
+  claim every y in 0..window.height {
+    every x in 0..window.width {
+      (result is some(triangle) and triangle.is_pending(x, y)) == triangle_covers(p, q, r, x, y)
+    }
+  }
+
+  prove every y in 0..window.height {
+    every x in 0..window.width {
+      if triangle_covers(p, q, r, x, y) { min(p.x, min(q.x, r.x)) <= x < max(p.x, max(q.x, r.x)) }
+    }
+  } by {
+    stays_between_corners(p, q, r, x, y)
+  }
 
   if max(p.x, max(q.x, r.x)) <= 0 or min(p.x, min(q.x, r.x)) >= window.width { return none }
   (a, b, c) = from_top_down(p, q, r)
@@ -35,6 +51,13 @@ pub fn Triangle.start(window: Window, p: Point, q: Point, r: Point, color: Color
 }
 
 fn from_top_down(p: Point, q: Point, r: Point) -> (Point, Point, Point) {
+  claim result.0.y <= result.1.y <= result.2.y
+  claim every y: Int {
+    every x: Int {
+      triangle_covers(p, q, r, x, y) == triangle_covers(result.0, result.1, result.2, x, y)
+    }
+  }
+
   (high, low) = if p.y <= q.y { (p, q) } else { (q, p) }
   if r.y < high.y { (r, high, low) } else if r.y < low.y { (high, r, low) } else { (high, low, r) }
 }
@@ -44,6 +67,13 @@ fn from_top_down(p: Point, q: Point, r: Point) -> (Point, Point, Point) {
 fn edge_at(from: Point, to: Point, y: Extent) -> Edge {
   require from.y <= y < to.y
   claim every steps in 0..=to.y - y { result.can_take(steps) }
+  claim every row in y..to.y {
+    every x: Int {
+      passes_left(from, to, x, row) == (result.track().position_after(row - y) <= x)
+    }
+  } by {
+    follows_the_side(result.track(), from, to, y, x, row)
+  }
 
   (shift, length) = (Int(to.x) - from.x, Int(to.y) - from.y)
 
@@ -117,8 +147,8 @@ pub spec fn Triangle.work_left(self, window: Window) -> Int {
 
 pub spec fn Triangle.prepaid(self) -> Int { @span.prepaid() }
 
-// The color that a pixel will have once this has been drawn to its end.
-pub spec fn Triangle.outcome(self, window: Window, pixels: [Color], x: Int, y: Int) -> Color {
+// Whether this pixel is still to be drawn.
+pub spec fn Triangle.is_pending(self, x: Int, y: Int) -> Bool {
   one = @long.track().position_after(y - @top)
   other = if @top <= @middle <= y {
     @lower.track().position_after(y - @middle)
@@ -126,6 +156,10 @@ pub spec fn Triangle.outcome(self, window: Window, pixels: [Color], x: Int, y: I
     @short.track().position_after(y - @top)
   }
 
-  is_pending = @span.has(x, y) or (min(one, other) <= x < max(one, other) and @top <= y < @bottom)
-  if is_pending { @color } else { window.pixel(pixels, x, y) }
+  @span.has(x, y) or (min(one, other) <= x < max(one, other) and @top <= y < @bottom)
+}
+
+// The color that a pixel will have once this has been drawn to its end.
+pub spec fn Triangle.outcome(self, window: Window, pixels: [Color], x: Int, y: Int) -> Color {
+  if @is_pending(x, y) { @color } else { window.pixel(pixels, x, y) }
 }
