@@ -7,7 +7,7 @@ pub module
 must not panic
 
 import ./src/commands as requests
-import ./src/meaning { refusal }
+import ./src/meaning { is_accepted, refusal, screen_after }
 import ./src/shape { Shape, problem_with }
 import ./src/window as windows
 import ./src/work { changes_at_most, covers_steps, differences, max_shape_cost, pay }
@@ -80,7 +80,11 @@ pub fn Job.run(edit self, commands: [Command], edit pixels: [Color], allowance: 
       and refusal(commands[@completed], @window.width, @window.height) == problem
   }
 
-  // Where it pauses makes no difference to the final pixels.
+  // It never goes back, or gets past a command that it should have refused.
+  claim (old self).next_unread() <= @next_unread()
+  claim every i in (old self).next_unread()..@next_unread() { is_accepted(commands, i, @window) }
+
+  // The final pixels are those that the commands mean, wherever it pauses.
   claim @final_screen(commands, pixels) == (old self).final_screen(commands, old pixels)
   claim result.status is :paused or pixels == @final_screen(commands, pixels)
 
@@ -114,6 +118,8 @@ fn Job.advance(edit self, commands: [Command], edit pixels: [Color], edit budget
   claim @final_screen(commands, pixels) == (old self).final_screen(commands, old pixels)
   claim result is :paused or pixels == @final_screen(commands, pixels)
   claim if result is :finished { @completed >= commands.size }
+  claim (old self).next_unread() <= @next_unread()
+  claim every i in (old self).next_unread()..@next_unread() { is_accepted(commands, i, @window) }
 
   loop {
     invariant covers_steps(old budget - budget + if @shape is none { row_cost } else { 0 })
@@ -134,6 +140,9 @@ fn Job.advance(edit self, commands: [Command], edit pixels: [Color], edit budget
     @completed += 1
   }
 }
+
+// The index of the first command that hasn't been started.
+pub spec fn Job.next_unread(self) -> Int { @completed + Int(@shape is not none) }
 
 // Whether the client has no way to know this color: it isn't in the window, in the list or in the
 // shape that's being drawn.
@@ -162,19 +171,4 @@ pub spec fn Job.final_screen(self, commands: [Command], pixels: [Color]) -> [Col
   } else {
     screen_after(commands, @completed, @window, pixels)
   }
-}
-
-// The screen after the commands from first on, up to any that's refused.
-spec fn screen_after(commands: [Command], first: Int, window: Window, pixels: [Color]) -> [Color] {
-  decreases commands.size - first
-
-  command = commands.get(first) else return pixels
-  if problem_with(command, window) is not none { return pixels }
-  drawn = if Shape.start(command, window) is some(shape) {
-    shape.final_screen(window, pixels)
-  } else {
-    pixels
-  }
-
-  screen_after(commands, first + 1, window, drawn)
 }

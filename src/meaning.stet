@@ -1,6 +1,49 @@
 // What each command means, from README.md's words. The claims judge the code by this, so it mustn't
 // call any of the code, not even a helper such as Rect.right.
-import ./commands { Command, Point, Problem, Rect }
+import ./commands { Color, Command, Point, Problem, Rect }
+import ./window { Window }
+
+// The screen after the commands from first on, up to any that's refused.
+pub spec fn screen_after(
+  commands: [Command],
+  first: Int,
+  window: Window,
+  pixels: [Color],
+) -> [Color] {
+  decreases commands.size - first
+
+  if not is_accepted(commands, first, window) { return pixels }
+  screen_after(commands, first + 1, window, drawn(commands[first], window, pixels))
+}
+
+// The screen after one command.
+pub spec fn drawn(command: Command, window: Window, pixels: [Color]) -> [Color] {
+  range_list(0, pixels.size).map(i => {
+    (x, y) = window.position(i)
+    if window.owns(i) { color_after(command, window, pixels, x, y) } else { pixels[i] }
+  })
+}
+
+// The color of one of the window's pixels after a command. A copy reads the screen as it was
+// before.
+pub spec fn color_after(
+  command: Command,
+  window: Window,
+  pixels: [Color],
+  x: Int,
+  y: Int,
+) -> Color {
+  before = window.pixel(pixels, x, y)
+  match command {
+    :fill(area, color) => if rect_covers(area, x, y) { color } else { before }
+    :line(from, to, color) => if line_covers(from, to, x, y) { color } else { before }
+    :triangle(a, b, c, color) => if triangle_covers(a, b, c, x, y) { color } else { before }
+    :copy(source, to) => {
+      (from_x, from_y) = copied_from(source, to, x, y) else return before
+      window.pixel(pixels, from_x, from_y)
+    }
+  }
+}
 
 // Why a command has to be refused in a window of this size. Any other has to be accepted.
 pub spec fn refusal(command: Command, width: Int, height: Int) -> Problem? {
@@ -16,6 +59,11 @@ pub spec fn refusal(command: Command, width: Int, height: Int) -> Problem? {
       if reads_inside { none } else { :source_outside }
     }
   }
+}
+
+// Whether the list has a command at this index, and it isn't one to refuse.
+pub spec fn is_accepted(commands: [Command], index: Int, window: Window) -> Bool {
+  commands.get(index) is some(command) and refusal(command, window.width, window.height) is none
 }
 
 pub spec fn rect_covers(area: Rect, x: Int, y: Int) -> Bool {

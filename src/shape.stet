@@ -3,7 +3,7 @@ import ./blit { Blit }
 import ./commands { Color, Command, Problem }
 import ./fill { Fill }
 import ./line { Line }
-import ./meaning { refusal }
+import ./meaning { drawn, refusal }
 import ./triangle { Triangle }
 import ./window { Window }
 import ./work { changes_at_most, command_cost, covers_steps, max_shape_cost }
@@ -31,6 +31,12 @@ pub fn Shape.start(command: Command, window: Window) -> Shape? {
   claim if result is some(shape) { shape.fits(window) and shape.paint() == command.paint() }
   claim if result is some(shape) {
     shape.work_left(window) <= max_shape_cost(window.width, window.height) and shape.prepaid() == 0
+  }
+
+  // Drawing it to its end does just what the command means.
+  claim every pixels: [Color] {
+    drawn(command, window, pixels)
+      == if result is some(shape) { shape.final_screen(window, pixels) } else { pixels }
   }
 
   match command {
