@@ -7,8 +7,8 @@ pub module
 must not panic
 
 import ./src/commands as requests
-import ./src/meaning { is_accepted, refusal, screen_after }
-import ./src/shape { Shape, problem_with }
+import ./src/meaning { is_accepted, refusal, screen_after, screen_after_ignores_outside }
+import ./src/shape { Shape, problem_with, shape_ignores_outside }
 import ./src/window as windows
 import ./src/work { changes_at_most, covers_steps, differences, max_shape_cost, pay }
 
@@ -74,6 +74,7 @@ pub fn Job.run(edit self, commands: [Command], edit pixels: [Color], allowance: 
     or @work_left(commands.size) + result.spent <= (old self).work_left(commands.size)
 
   // It only stops for good at the end of the list, or at a command that has a problem.
+  claim result.status is :paused or @next_unread() == @completed
   claim if result.status is :finished { @completed >= commands.size }
   claim if result.status is :refused(problem) {
     @completed < commands.size
@@ -117,6 +118,7 @@ fn Job.advance(edit self, commands: [Command], edit pixels: [Color], edit budget
     or @work_left(commands.size) + (old budget - budget) <= (old self).work_left(commands.size)
   claim @final_screen(commands, pixels) == (old self).final_screen(commands, old pixels)
   claim result is :paused or pixels == @final_screen(commands, pixels)
+  claim result is :paused or @next_unread() == @completed
   claim if result is :finished { @completed >= commands.size }
   claim (old self).next_unread() <= @next_unread()
   claim every i in (old self).next_unread()..@next_unread() { is_accepted(commands, i, @window) }
@@ -170,5 +172,19 @@ pub spec fn Job.final_screen(self, commands: [Command], pixels: [Color]) -> [Col
     screen_after(commands, @completed + 1, @window, shape.final_screen(@window, pixels))
   } else {
     screen_after(commands, @completed, @window, pixels)
+  }
+}
+
+// Drawing outside the window during a pause makes no difference to how the window will end up.
+pub proof fn final_screen_ignores_outside(job: Job, commands: [Command], a: [Color], b: [Color]) {
+  require job.window.same_inside(a, b)
+  claim job.window.same_inside(job.final_screen(commands, a), job.final_screen(commands, b))
+
+  if job.shape is some(shape) {
+    shape_ignores_outside(shape, job.window, a, b)
+    (next_a, next_b) = (shape.final_screen(job.window, a), shape.final_screen(job.window, b))
+    screen_after_ignores_outside(commands, job.completed + 1, job.window, next_a, next_b)
+  } else {
+    screen_after_ignores_outside(commands, job.completed, job.window, a, b)
   }
 }

@@ -1,7 +1,7 @@
 // What each command means, from README.md's words. The claims judge the code by this, so it mustn't
 // call any of the code, not even a helper such as Rect.right.
 import ./commands { Color, Command, Point, Problem, Rect }
-import ./window { Window }
+import ./window { Window, pixels_ignore_outside }
 
 // The screen after the commands from first on, up to any that's refused.
 pub spec fn screen_after(
@@ -108,4 +108,32 @@ pub spec fn passes_left(one: Point, other: Point, x: Int, y: Int) -> Bool {
   // The center, in half pixels from the top end.
   (right, down) = (2 * (x - top.x) + 1, 2 * (y - top.y) + 1)
   top.y <= y < bottom.y and down * (Int(bottom.x) - top.x) <= right * (Int(bottom.y) - top.y)
+}
+
+// What a list leaves in a window doesn't depend on anything outside it.
+pub proof fn screen_after_ignores_outside(
+  commands: [Command],
+  first: Int,
+  window: Window,
+  a: [Color],
+  b: [Color],
+) {
+  require window.same_inside(a, b)
+  claim window.same_inside(
+    screen_after(commands, first, window, a),
+    screen_after(commands, first, window, b),
+  )
+  decreases commands.size - first
+
+  if is_accepted(commands, first, window) {
+    command = commands[first]
+    pixels_ignore_outside(window, a, b)
+    screen_after_ignores_outside(
+      commands,
+      first + 1,
+      window,
+      drawn(command, window, a),
+      drawn(command, window, b),
+    )
+  }
 }

@@ -5,7 +5,7 @@ import ./fill { Fill }
 import ./line { Line }
 import ./meaning { drawn, refusal }
 import ./triangle { Triangle }
-import ./window { Window }
+import ./window { Window, pixels_ignore_outside }
 import ./work { changes_at_most, command_cost, covers_steps, max_shape_cost }
 
 pub type Shape = fill(Fill) | line(Line) | triangle(Triangle) | blit(Blit)
@@ -125,4 +125,11 @@ spec fn Shape.outcome(self, window: Window, pixels: [Color], x: Int, y: Int) -> 
     :triangle(triangle) => triangle.outcome(window, pixels, x, y)
     :blit(blit) => blit.outcome(window, pixels, x, y)
   }
+}
+
+pub proof fn shape_ignores_outside(shape: Shape, window: Window, a: [Color], b: [Color]) {
+  require shape.fits(window), window.same_inside(a, b)
+  claim window.same_inside(shape.final_screen(window, a), shape.final_screen(window, b))
+
+  pixels_ignore_outside(window, a, b)
 }

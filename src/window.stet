@@ -183,6 +183,11 @@ pub spec fn Window.same_outside(self, before: [Color], after: [Color]) -> Bool {
   after.size == before.size and every i in 0..before.size { @owns(i) or after[i] == before[i] }
 }
 
+// Whether two screens are the same everywhere in the window.
+pub spec fn Window.same_inside(self, a: [Color], b: [Color]) -> Bool {
+  a.size == b.size and every i in 0..a.size { not @owns(i) or a[i] == b[i] }
+}
+
 // Whether none of the window's pixels has this color.
 pub spec fn Window.lacks(self, pixels: [Color], color: Color) -> Bool {
   every i in 0..pixels.size { not @owns(i) or pixels[i] != color }
@@ -210,4 +215,13 @@ internal spec fn Window.position(self, index: Int) -> (Int, Int) {
 
   if @screen_width == 0 { return (0, 0) }
   (index % @screen_width - @left, index / @screen_width - @top)
+}
+
+internal proof fn pixels_ignore_outside(window: Window, a: [Color], b: [Color]) {
+  require window.same_inside(a, b)
+  claim every y in 0..window.height {
+    every x in 0..window.width { window.pixel(a, x, y) == window.pixel(b, x, y) }
+  } by {
+    prove window.owns(window.index(x, y))
+  }
 }

@@ -1,0 +1,80 @@
+// Laws about several calls. This file is only here for its proofs, and callers can't import it.
+import ./pausedraw { Color, Command, Job, Window, min_allowance }
+import ./src/meaning { is_accepted, screen_after }
+
+// Either our client gets a turn with some allowance, or someone else sets a pixel of the screen.
+pub type Event = turn(Size) | other_write(Size, Color)
+
+// However a list is paused, and whatever is drawn outside its window meanwhile, calls with the
+// minimum allowance bring it to an end, with the pixels that its commands mean.
+pub fn draw_among_others(
+  window: Window,
+  commands: [Command],
+  edit pixels: [Color],
+  events: [Event],
+) -> Job {
+  require pixels.size >= window.screen_size()
+  spec meant = screen_after(commands, 0, window, old pixels)
+  claim window.same_inside(pixels, meant)
+
+  // It has drawn every command up to the first one that has to be refused.
+  claim every i in 0..result.completed { is_accepted(commands, i, window) }
+  claim not is_accepted(commands, result.completed, window)
+  claim terminates
+
+  var job = Job.new(window)
+  for event in events {
+    invariant job.window == window and pixels.size == (old pixels).size
+    invariant window.same_inside(job.final_screen(commands, pixels), meant)
+    invariant every i in 0..job.next_unread() { is_accepted(commands, i, window) }
+
+    match event {
+      :turn(allowance) => _ = job.run(commands, edit pixels, allowance)
+      :other_write(index, color) => if index < pixels.size and is_outside(window, index) {
+        spec before = pixels
+        pixels[index] = color
+        proof pausedraw.final_screen_ignores_outside(job, commands, before, pixels)
+      }
+    }
+  }
+
+  loop {
+    invariant job.window == window and pixels.size == (old pixels).size
+    invariant window.same_inside(job.final_screen(commands, pixels), meant)
+    invariant every i in 0..job.next_unread() { is_accepted(commands, i, window) }
+    decreases job.work_left(commands.size)
+
+    if job.run(commands, edit pixels, min_allowance).status is not :paused { return job }
+  }
+}
+
+fn is_outside(window: Window, index: Size) -> Bool {
+  claim result == not window.owns(index)
+
+  if window.screen_width == 0 { return true }
+  (x, y) = (index % window.screen_width - window.left, index / window.screen_width - window.top)
+  x < 0 or x >= window.width or y < 0 or y >= window.height
+}
+
+// A client whose window doesn't overlap ours is one of those others.
+pub fn run_neighbor(
+  ours: Window,
+  edit neighbor: Job,
+  commands: [Command],
+  edit pixels: [Color],
+  allowance: Size,
+) {
+  require pixels.size >= neighbor.window.screen_size()
+  proved require are_apart(ours, neighbor.window)
+  claim ours.same_inside(old pixels, pixels)
+
+  _ = neighbor.run(commands, edit pixels, allowance)
+}
+
+pub spec fn are_apart(a: Window, b: Window) -> Bool {
+  a.screen_width == b.screen_width
+    and (a.left + a.width <= b.left
+      or b.left + b.width <= a.left
+      or a.top + a.height <= b.top
+      or b.top + b.height <= a.top)
+}
