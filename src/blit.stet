@@ -57,6 +57,7 @@ pub fn Blit.draw(edit self, window: Window, edit pixels: [Color], edit budget: S
   claim changes_at_most(old budget - budget, old pixels, pixels)
   claim covers_steps(old budget - budget + (old self).prepaid())
   claim result or budget < row_cost
+  claim (self, budget, result) == (old self).after(old budget)
   claim every y in 0..window.height {
     every x in 0..window.width {
       @outcome(window, pixels, x, y) == (old self).outcome(window, old pixels, x, y)
@@ -67,6 +68,7 @@ pub fn Blit.draw(edit self, window: Window, edit pixels: [Color], edit budget: S
   loop {
     invariant @fits(window) and budget <= old budget
     invariant covers_steps(old budget - budget + (old self).prepaid() - @prepaid())
+    invariant @after(budget) == (old self).after(old budget)
     invariant every y in 0..window.height {
       every x in 0..window.width {
         @outcome(window, pixels, x, y) == (old self).outcome(window, old pixels, x, y)
@@ -111,6 +113,27 @@ pub spec fn Blit.work_left(self, window: Window) -> Int {
 }
 
 pub spec fn Blit.prepaid(self) -> Int { @span.prepaid() }
+
+// Where drawing stops: what's left of the shape and of the budget, and whether it has finished.
+pub spec fn Blit.after(self, budget: Size) -> (Blit, Size, Bool) {
+  decreases @bottom - @top
+
+  (from_left, rest) = @span.after(budget)
+  span = if @dx > 0 { Span { ..@span, right: @span.right - (budget - rest) } } else { from_left }
+  is_done = span.is_empty() and @top >= @bottom
+  if is_done or not span.is_empty() or rest < row_cost {
+    return (Blit { ..self, span }, rest, is_done)
+  }
+
+  row = Span { y: @top, left: @left, right: @right }
+  next = if @dy > 0 {
+    Blit { ..self, bottom: @bottom - 1, span: Span { ..row, y: @bottom - 1 } }
+  } else {
+    Blit { ..self, top: @top + 1, span: row }
+  }
+
+  next.after(rest - row_cost)
+}
 
 // Where this pixel is still to be copied from, if it is.
 pub spec fn Blit.source_of(self, x: Int, y: Int) -> (Int, Int)? {

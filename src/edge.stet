@@ -36,7 +36,7 @@ pub fn Edge.after(steps: Shift, origin: i32, shift: Shift, length: Shift, bias: 
 
 pub inline fn Edge.step(edit self) {
   proved require @can_take(1)
-  claim @track() == (old self).track().next()
+  claim @track() == (old self).track().next() and self == (old self).stepped()
 
   fraction = Int(@fraction) + @fraction_step
   carries = fraction >= @length
@@ -47,6 +47,13 @@ pub inline fn Edge.step(edit self) {
 // Whether the position is sure not to overflow in that many more steps.
 pub spec fn Edge.can_take(self, steps: Int) -> Bool {
   @position.abs() + steps * (@whole_step.abs() + 1) <= 1 << 40
+}
+
+// The edge a step later. No shape steps one that might overflow.
+pub spec fn Edge.stepped(self) -> Edge {
+  if not @can_take(1) { return self }
+  next = @track().next()
+  Edge { ..self, position: next.position, fraction: u32(next.fraction) }
 }
 
 // An edge as claims see it, with no limits on its numbers.

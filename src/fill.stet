@@ -40,6 +40,7 @@ pub simd fn Fill.draw(edit self, window: Window, edit pixels: [Color], edit budg
   claim changes_at_most(old budget - budget, old pixels, pixels)
   claim covers_steps(old budget - budget + (old self).prepaid())
   claim result or budget < row_cost
+  claim (self, budget, result) == (old self).after(old budget)
   claim every y in 0..window.height {
     every x in 0..window.width {
       @outcome(window, pixels, x, y) == (old self).outcome(window, old pixels, x, y)
@@ -50,6 +51,7 @@ pub simd fn Fill.draw(edit self, window: Window, edit pixels: [Color], edit budg
   loop {
     invariant @fits(window) and budget <= old budget
     invariant covers_steps(old budget - budget + (old self).prepaid() - @prepaid())
+    invariant @after(budget) == (old self).after(old budget)
     invariant every y in 0..window.height {
       every x in 0..window.width {
         @outcome(window, pixels, x, y) == (old self).outcome(window, old pixels, x, y)
@@ -77,6 +79,20 @@ pub spec fn Fill.work_left(self, window: Window) -> Int {
 }
 
 pub spec fn Fill.prepaid(self) -> Int { @span.prepaid() }
+
+// Where drawing stops: what's left of the shape and of the budget, and whether it has finished.
+pub spec fn Fill.after(self, budget: Size) -> (Fill, Size, Bool) {
+  decreases @bottom - @top
+
+  (span, rest) = @span.after(budget)
+  is_done = span.is_empty() and @top >= @bottom
+  if is_done or not span.is_empty() or rest < row_cost {
+    return (Fill { ..self, span }, rest, is_done)
+  }
+
+  row = Span { y: @top, left: @left, right: @right }
+  Fill { ..self, top: @top + 1, span: row }.after(rest - row_cost)
+}
 
 // Whether this pixel is still to be drawn.
 pub spec fn Fill.is_pending(self, x: Int, y: Int) -> Bool {

@@ -124,6 +124,7 @@ pub fn Line.draw(edit self, window: Window, edit pixels: [Color], edit budget: S
   claim changes_at_most(old budget - budget, old pixels, pixels)
   claim covers_steps(old budget - budget)
   claim result or budget < line_pixel_cost
+  claim (self, budget, result) == (old self).after(window, old budget)
   claim every y in 0..window.height {
     every x in 0..window.width {
       @outcome(window, pixels, x, y) == (old self).outcome(window, old pixels, x, y)
@@ -139,6 +140,9 @@ pub fn Line.draw(edit self, window: Window, edit pixels: [Color], edit budget: S
   // A line that has left the window never comes back.
   while @along < stop and 0 <= @across.position < breadth {
     invariant covers_steps((@along - start) * line_pixel_cost)
+    invariant start <= @along <= stop
+    invariant @after(window, budget - (@along - start) * line_pixel_cost)
+      == (old self).after(window, budget)
 
     (x, y) = if @is_steep { (@across.position, @along) } else { (@along, @across.position) }
     window.set_pixel(edit pixels, x, y, @color)
@@ -156,6 +160,19 @@ pub spec fn Line.fits(self, window: Window) -> Bool {
 }
 
 pub spec fn Line.work_left(self) -> Int { (@end - @along) * line_pixel_cost }
+
+// Where drawing stops: what's left of the shape and of the budget, and whether it has finished.
+pub spec fn Line.after(self, window: Window, budget: Size) -> (Line, Size, Bool) {
+  decreases budget
+
+  breadth = if @is_steep { window.width } else { window.height }
+  is_done = @along >= @end or not (0 <= @across.position < breadth)
+  if is_done or budget < line_pixel_cost { return (self, budget, is_done) }
+  Line { ..self, along: @along + 1, across: @across.stepped() }.after(
+    window,
+    budget - line_pixel_cost,
+  )
+}
 
 // Whether this pixel is still to be drawn.
 pub spec fn Line.is_pending(self, window: Window, x: Int, y: Int) -> Bool {

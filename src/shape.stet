@@ -57,6 +57,7 @@ pub fn Shape.draw(edit self, window: Window, edit pixels: [Color], edit budget: 
   claim changes_at_most(old budget - budget, old pixels, pixels)
   claim covers_steps(old budget - budget + (old self).prepaid())
   claim result or budget < command_cost
+  claim (self, budget, result) == (old self).after(window, old budget)
   claim @final_screen(window, pixels) == (old self).final_screen(window, old pixels)
   claim if result { @final_screen(window, pixels) == pixels }
 
@@ -107,6 +108,29 @@ pub spec fn Shape.prepaid(self) -> Int {
     :line(_) => 0
     :triangle(triangle) => triangle.prepaid()
     :blit(blit) => blit.prepaid()
+  }
+}
+
+// Where drawing stops: what's left of the shape and of the budget, and whether it has finished. No
+// pixel comes into it.
+pub spec fn Shape.after(self, window: Window, budget: Size) -> (Shape, Size, Bool) {
+  match self {
+    :fill(fill) => {
+      (next, rest, is_done) = fill.after(budget)
+      (:fill(next), rest, is_done)
+    }
+    :line(line) => {
+      (next, rest, is_done) = line.after(window, budget)
+      (:line(next), rest, is_done)
+    }
+    :triangle(triangle) => {
+      (next, rest, is_done) = triangle.after(window, budget)
+      (:triangle(next), rest, is_done)
+    }
+    :blit(blit) => {
+      (next, rest, is_done) = blit.after(budget)
+      (:blit(next), rest, is_done)
+    }
   }
 }
 

@@ -34,4 +34,10 @@ pub spec fn Span.prepaid(self) -> Int {
   if @is_empty() { 0 } else { row_cost }
 }
 
+// What's left of the span and of the budget, once the budget has been spent on its left end.
+pub spec fn Span.after(self, budget: Size) -> (Span, Size) {
+  count = min(max(@size(), 0), budget)
+  (Span { ..self, left: @left + count }, budget - count)
+}
+
 pub spec fn Span.has(self, x: Int, y: Int) -> Bool { y == @y and @left <= x < @right }

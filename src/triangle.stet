@@ -97,6 +97,7 @@ pub simd fn Triangle.draw(
   claim changes_at_most(old budget - budget, old pixels, pixels)
   claim covers_steps(old budget - budget + (old self).prepaid())
   claim result or budget < row_cost
+  claim (self, budget, result) == (old self).after(window, old budget)
   claim every y in 0..window.height {
     every x in 0..window.width {
       @outcome(window, pixels, x, y) == (old self).outcome(window, old pixels, x, y)
@@ -107,6 +108,7 @@ pub simd fn Triangle.draw(
   loop {
     invariant @fits(window) and budget <= old budget
     invariant covers_steps(old budget - budget + (old self).prepaid() - @prepaid())
+    invariant @after(window, budget) == (old self).after(window, old budget)
     invariant every y in 0..window.height {
       every x in 0..window.width {
         @outcome(window, pixels, x, y) == (old self).outcome(window, old pixels, x, y)
@@ -146,6 +148,30 @@ pub spec fn Triangle.work_left(self, window: Window) -> Int {
 }
 
 pub spec fn Triangle.prepaid(self) -> Int { @span.prepaid() }
+
+// Where drawing stops: what's left of the shape and of the budget, and whether it has finished.
+pub spec fn Triangle.after(self, window: Window, budget: Size) -> (Triangle, Size, Bool) {
+  decreases @bottom - @top
+
+  (span, rest) = @span.after(budget)
+  is_done = span.is_empty() and @top >= @bottom
+  if is_done or not span.is_empty() or rest < row_cost {
+    return (Triangle { ..self, span }, rest, is_done)
+  }
+
+  short = if @top == @middle { @lower } else { @short }
+  (one, other) = (window.clip_x(@long.position), window.clip_x(short.position))
+  row = Span { y: @top, left: min(one, other), right: max(one, other) }
+  next = Triangle {
+    ..self,
+    top: @top + 1,
+    long: @long.stepped(),
+    short: short.stepped(),
+    span: row,
+  }
+
+  next.after(window, rest - row_cost)
+}
 
 // Whether this pixel is still to be drawn.
 pub spec fn Triangle.is_pending(self, x: Int, y: Int) -> Bool {
