@@ -61,7 +61,9 @@ pub fn Blit.draw(edit self, window: Window, edit pixels: [Color], edit budget: S
   claim every y in 0..window.height {
     every x in 0..window.width {
       @outcome(window, pixels, x, y) == (old self).outcome(window, old pixels, x, y)
-        and if result { @outcome(window, pixels, x, y) == window.pixel(pixels, x, y) }
+        and if @source_of(x, y) is not none {
+          not result and window.pixel(pixels, x, y) == window.pixel(old pixels, x, y)
+        }
     }
   }
 
@@ -72,6 +74,9 @@ pub fn Blit.draw(edit self, window: Window, edit pixels: [Color], edit budget: S
     invariant every y in 0..window.height {
       every x in 0..window.width {
         @outcome(window, pixels, x, y) == (old self).outcome(window, old pixels, x, y)
+          and if @source_of(x, y) is not none {
+            window.pixel(pixels, x, y) == window.pixel(old pixels, x, y)
+          }
       }
     }
 

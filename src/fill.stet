@@ -44,7 +44,9 @@ pub simd fn Fill.draw(edit self, window: Window, edit pixels: [Color], edit budg
   claim every y in 0..window.height {
     every x in 0..window.width {
       @outcome(window, pixels, x, y) == (old self).outcome(window, old pixels, x, y)
-        and if result { @outcome(window, pixels, x, y) == window.pixel(pixels, x, y) }
+        and if @is_pending(x, y) {
+          not result and window.pixel(pixels, x, y) == window.pixel(old pixels, x, y)
+        }
     }
   }
 
@@ -55,6 +57,7 @@ pub simd fn Fill.draw(edit self, window: Window, edit pixels: [Color], edit budg
     invariant every y in 0..window.height {
       every x in 0..window.width {
         @outcome(window, pixels, x, y) == (old self).outcome(window, old pixels, x, y)
+          and if @is_pending(x, y) { window.pixel(pixels, x, y) == window.pixel(old pixels, x, y) }
       }
     }
 
@@ -71,7 +74,10 @@ pub simd fn Fill.draw(edit self, window: Window, edit pixels: [Color], edit budg
 }
 
 pub spec fn Fill.fits(self, window: Window) -> Bool {
-  @left < @right <= window.width and @top <= @bottom <= window.height and @span.fits(window)
+  @left < @right <= window.width
+    and @top <= @bottom <= window.height
+    and @span.fits(window)
+    and (@span.is_empty() or @span.y < @top)
 }
 
 pub spec fn Fill.work_left(self, window: Window) -> Int {

@@ -128,7 +128,9 @@ pub fn Line.draw(edit self, window: Window, edit pixels: [Color], edit budget: S
   claim every y in 0..window.height {
     every x in 0..window.width {
       @outcome(window, pixels, x, y) == (old self).outcome(window, old pixels, x, y)
-        and if result { @outcome(window, pixels, x, y) == window.pixel(pixels, x, y) }
+        and if @is_pending(window, x, y) {
+          not result and window.pixel(pixels, x, y) == window.pixel(old pixels, x, y)
+        }
     }
   }
 

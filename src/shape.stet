@@ -60,6 +60,7 @@ pub fn Shape.draw(edit self, window: Window, edit pixels: [Color], edit budget: 
   claim (self, budget, result) == (old self).after(window, old budget)
   claim @final_screen(window, pixels) == (old self).final_screen(window, old pixels)
   claim if result { @final_screen(window, pixels) == pixels }
+  claim pixels == (old self).screen_at(self, window, old pixels)
 
   match edit self {
     :fill(fill) => fill.draw(window, edit pixels, edit budget)
@@ -140,6 +141,24 @@ pub spec fn Shape.final_screen(self, window: Window, pixels: [Color]) -> [Color]
     (x, y) = window.position(i)
     if window.owns(i) { @outcome(window, pixels, x, y) } else { pixels[i] }
   })
+}
+
+// The whole screen as it will be once the shape has been drawn as far as a later state of it.
+pub spec fn Shape.screen_at(self, later: Shape, window: Window, pixels: [Color]) -> [Color] {
+  range_list(0, pixels.size).map(i => {
+    (x, y) = window.position(i)
+    is_settled = window.owns(i) and not later.is_pending(window, x, y)
+    if is_settled { @outcome(window, pixels, x, y) } else { pixels[i] }
+  })
+}
+
+spec fn Shape.is_pending(self, window: Window, x: Int, y: Int) -> Bool {
+  match self {
+    :fill(fill) => fill.is_pending(x, y)
+    :line(line) => line.is_pending(window, x, y)
+    :triangle(triangle) => triangle.is_pending(x, y)
+    :blit(blit) => blit.source_of(x, y) is not none
+  }
 }
 
 spec fn Shape.outcome(self, window: Window, pixels: [Color], x: Int, y: Int) -> Color {

@@ -101,7 +101,9 @@ pub simd fn Triangle.draw(
   claim every y in 0..window.height {
     every x in 0..window.width {
       @outcome(window, pixels, x, y) == (old self).outcome(window, old pixels, x, y)
-        and if result { @outcome(window, pixels, x, y) == window.pixel(pixels, x, y) }
+        and if @is_pending(x, y) {
+          not result and window.pixel(pixels, x, y) == window.pixel(old pixels, x, y)
+        }
     }
   }
 
@@ -112,6 +114,7 @@ pub simd fn Triangle.draw(
     invariant every y in 0..window.height {
       every x in 0..window.width {
         @outcome(window, pixels, x, y) == (old self).outcome(window, old pixels, x, y)
+          and if @is_pending(x, y) { window.pixel(pixels, x, y) == window.pixel(old pixels, x, y) }
       }
     }
 
@@ -135,6 +138,7 @@ pub spec fn Triangle.fits(self, window: Window) -> Bool {
   @top <= @bottom <= window.height
     and @middle <= @bottom
     and @span.fits(window)
+    and (@span.is_empty() or @span.y < @top)
     and @long.can_take(@bottom - @top)
     and if @top <= @middle {
       @short.can_take(@middle - @top) and @lower.can_take(@bottom - @middle)
