@@ -6,6 +6,7 @@ pub module
 // This covers the modules in src/ too, so no list of commands can crash the server.
 must not panic
 
+import ./src/call { Progress }
 import ./src/commands as requests
 import ./src/meaning { is_accepted, refusal, screen_after, screen_after_ignores_outside }
 import ./src/shape { Shape, problem_with, shape_ignores_outside }
@@ -95,6 +96,10 @@ pub fn Job.run(edit self, commands: [Command], edit pixels: [Color], allowance: 
     if (old self).lacks(commands, old pixels, secret) { @lacks(commands, pixels, secret) }
   }
 
+  // proved.stet shows from this that nothing outside the window has any effect on a call.
+  claim (@progress(allowance - result.spent), result.status, pixels)
+    == (old self).progress(allowance).stop(commands, @window, old pixels)
+
   claim terminates
   claim never allocates
   claim never frees
@@ -122,8 +127,12 @@ fn Job.advance(edit self, commands: [Command], edit pixels: [Color], edit budget
   claim if result is :finished { @completed >= commands.size }
   claim (old self).next_unread() <= @next_unread()
   claim every i in (old self).next_unread()..@next_unread() { is_accepted(commands, i, @window) }
+  claim (@progress(budget), result, pixels)
+    == (old self).progress(old budget).stop(commands, @window, old pixels)
 
   loop {
+    invariant @progress(budget).stop(commands, @window, pixels)
+      == (old self).progress(old budget).stop(commands, @window, old pixels)
     invariant covers_steps(old budget - budget + if @shape is none { row_cost } else { 0 })
     invariant @final_screen(commands, pixels) == (old self).final_screen(commands, old pixels)
 
@@ -141,6 +150,10 @@ fn Job.advance(edit self, commands: [Command], edit pixels: [Color], edit budget
     @shape = none
     @completed += 1
   }
+}
+
+internal spec fn Job.progress(self, budget: Size) -> Progress {
+  Progress { completed: @completed, shape: @shape, budget }
 }
 
 // The index of the first command that hasn't been started.
@@ -176,7 +189,12 @@ pub spec fn Job.final_screen(self, commands: [Command], pixels: [Color]) -> [Col
 }
 
 // Drawing outside the window during a pause makes no difference to how the window will end up.
-pub proof fn final_screen_ignores_outside(job: Job, commands: [Command], a: [Color], b: [Color]) {
+internal proof fn final_screen_ignores_outside(
+  job: Job,
+  commands: [Command],
+  a: [Color],
+  b: [Color],
+) {
   require job.window.same_inside(a, b)
   claim job.window.same_inside(job.final_screen(commands, a), job.final_screen(commands, b))
 

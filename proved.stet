@@ -1,5 +1,6 @@
 // Laws about several calls. This file is only here for its proofs, and callers can't import it.
 import ./pausedraw { Color, Command, Job, Window, min_allowance }
+import ./src/call { stop_ignores_outside }
 import ./src/meaning { is_accepted, screen_after }
 
 // Either our client gets a turn with some allowance, or someone else sets a pixel of the screen.
@@ -77,4 +78,25 @@ pub spec fn are_apart(a: Window, b: Window) -> Bool {
       or b.left + b.width <= a.left
       or a.top + a.height <= b.top
       or b.top + b.height <= a.top)
+}
+
+// A client can't tell what's outside its window. Whatever state its job is in, the same call on two
+// screens gives the same report and the same saved job. If they only differed outside the window,
+// they still do.
+pub fn run_on_two_screens(
+  job: Job,
+  commands: [Command],
+  edit a: [Color],
+  edit b: [Color],
+  allowance: Size,
+) -> Bool {
+  require a.size >= job.window.screen_size(), b.size >= job.window.screen_size()
+  claim result
+  claim if job.window.same_inside(old a, old b) { job.window.same_inside(a, b) }
+
+  proof stop_ignores_outside(job.progress(allowance), commands, job.window, a, b)
+  var job_a = copy job, job_b = copy job
+  report_a = job_a.run(commands, edit a, allowance)
+  report_b = job_b.run(commands, edit b, allowance)
+  report_a == report_b and job_a == job_b
 }

@@ -121,6 +121,7 @@ pub spec fn Blit.prepaid(self) -> Int { @span.prepaid() }
 
 // Where drawing stops: what's left of the shape and of the budget, and whether it has finished.
 pub spec fn Blit.after(self, budget: Size) -> (Blit, Size, Bool) {
+  claim result.1 <= budget
   decreases @bottom - @top
 
   (from_left, rest) = @span.after(budget)

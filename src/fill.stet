@@ -88,6 +88,7 @@ pub spec fn Fill.prepaid(self) -> Int { @span.prepaid() }
 
 // Where drawing stops: what's left of the shape and of the budget, and whether it has finished.
 pub spec fn Fill.after(self, budget: Size) -> (Fill, Size, Bool) {
+  claim result.1 <= budget
   decreases @bottom - @top
 
   (span, rest) = @span.after(budget)

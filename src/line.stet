@@ -165,6 +165,7 @@ pub spec fn Line.work_left(self) -> Int { (@end - @along) * line_pixel_cost }
 
 // Where drawing stops: what's left of the shape and of the budget, and whether it has finished.
 pub spec fn Line.after(self, window: Window, budget: Size) -> (Line, Size, Bool) {
+  claim result.1 <= budget
   decreases budget
 
   breadth = if @is_steep { window.width } else { window.height }

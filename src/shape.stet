@@ -115,6 +115,8 @@ pub spec fn Shape.prepaid(self) -> Int {
 // Where drawing stops: what's left of the shape and of the budget, and whether it has finished. No
 // pixel comes into it.
 pub spec fn Shape.after(self, window: Window, budget: Size) -> (Shape, Size, Bool) {
+  claim result.1 <= budget
+
   match self {
     :fill(fill) => {
       (next, rest, is_done) = fill.after(budget)
@@ -173,6 +175,19 @@ spec fn Shape.outcome(self, window: Window, pixels: [Color], x: Int, y: Int) -> 
 pub proof fn shape_ignores_outside(shape: Shape, window: Window, a: [Color], b: [Color]) {
   require shape.fits(window), window.same_inside(a, b)
   claim window.same_inside(shape.final_screen(window, a), shape.final_screen(window, b))
+
+  pixels_ignore_outside(window, a, b)
+}
+
+pub proof fn pause_ignores_outside(
+  shape: Shape,
+  later: Shape,
+  window: Window,
+  a: [Color],
+  b: [Color],
+) {
+  require shape.fits(window), window.same_inside(a, b)
+  claim window.same_inside(shape.screen_at(later, window, a), shape.screen_at(later, window, b))
 
   pixels_ignore_outside(window, a, b)
 }

@@ -155,6 +155,7 @@ pub spec fn Triangle.prepaid(self) -> Int { @span.prepaid() }
 
 // Where drawing stops: what's left of the shape and of the budget, and whether it has finished.
 pub spec fn Triangle.after(self, window: Window, budget: Size) -> (Triangle, Size, Bool) {
+  claim result.1 <= budget
   decreases @bottom - @top
 
   (span, rest) = @span.after(budget)

@@ -1,0 +1,83 @@
+// One call of Job.run, as a function. It retraces the code, so it doesn't show that a call is
+// right. It's here because a proof can compare two of these, and can't compare two runs of a loop.
+import ../pausedraw { Status }
+import ./commands { Color, Command }
+import ./shape { Shape, pause_ignores_outside, problem_with }
+import ./window { Window }
+import ./work { command_cost }
+
+// How far a call has got, and what's left of its allowance.
+pub spec data Progress { completed: Int, shape: Shape?, budget: Size }
+
+// Where the call will stop, why, and the screen by then.
+pub spec fn Progress.stop(
+  self,
+  commands: [Command],
+  window: Window,
+  pixels: [Color],
+) -> (Progress, Status, [Color]) {
+  decreases (@budget, Int(@shape is not none))
+
+  if @shape is some(shape) {
+    (later, budget, is_done) = shape.after(window, @budget)
+    screen = shape.screen_at(later, window, pixels)
+    if not is_done {
+      return (Progress { ..self, shape: later, budget }, :paused, screen)
+    }
+
+    return Progress { completed: @completed + 1, shape: none, budget }.stop(
+      commands, window, screen,
+    )
+  }
+
+  command = commands.get(@completed) else return (self, :finished, pixels)
+  if @budget < command_cost { return (self, :paused, pixels) }
+  if problem_with(command, window) is some(problem) {
+    return (Progress { ..self, budget: @budget - command_cost }, :refused(problem), pixels)
+  }
+
+  @after_start(command, window).stop(commands, window, pixels)
+}
+
+spec fn Progress.after_start(self, command: Command, window: Window) -> Progress {
+  require @budget >= command_cost, problem_with(command, window) is none
+
+  shape = Shape.start(command, window)
+  Progress { completed: @completed + Int(shape is none), shape, budget: @budget - command_cost }
+}
+
+// No pixel affects where a call stops or why, and none outside the window affects one inside it.
+pub proof fn stop_ignores_outside(
+  progress: Progress,
+  commands: [Command],
+  window: Window,
+  a: [Color],
+  b: [Color],
+) {
+  spec on_a = progress.stop(commands, window, a)
+  spec on_b = progress.stop(commands, window, b)
+
+  require if progress.shape is some(shape) { shape.fits(window) }
+
+  claim on_a.0 == on_b.0 and on_a.1 == on_b.1
+  claim if window.same_inside(a, b) { window.same_inside(on_a.2, on_b.2) }
+
+  decreases (progress.budget, Int(progress.shape is not none))
+
+  if progress.shape is some(shape) {
+    (later, budget, _) = shape.after(window, progress.budget)
+    if window.same_inside(a, b) { pause_ignores_outside(shape, later, window, a, b) }
+    next = Progress { completed: progress.completed + 1, shape: none, budget }
+    stop_ignores_outside(
+      next,
+      commands,
+      window,
+      shape.screen_at(later, window, a),
+      shape.screen_at(later, window, b),
+    )
+  } else if commands.get(progress.completed) is some(command)
+      and progress.budget >= command_cost
+      and problem_with(command, window) is none {
+    stop_ignores_outside(progress.after_start(command, window), commands, window, a, b)
+  }
+}
