@@ -56,13 +56,14 @@ pub fn checked_run(
 }
 
 // Runs the commands straight through, and again with each of the allowances in turn and then the
-// minimum. Both runs have to match the model, and cost the same.
+// minimum. Both runs have to match the model's pixels and its price.
 pub fn expect_model(commands: [Command], allowances: [Size] = [], window: Rect = area) {
   (expected, completed) = model.draw(new_screen(), screen_width, window, commands)
 
   var job = new_job(window), pixels = new_screen()
   straight = job.run(commands, edit pixels, unlimited)
   expect pixels == expected and job.completed == completed
+  expect straight.spent == model.price(window, commands)
   expect straight.status != :paused
     and (straight.status == :finished) == (completed == commands.size)
 

@@ -50,6 +50,9 @@ test "a job stops at a refused command, and stays there" {
     expect job.run(commands, edit pixels, unlimited).status == :refused(:negative_size)
     expect job.completed == 1 and pixels.filter(c => c < 1000) == [1, 1]
   }
+
+  // Each call pays to check it again.
+  expect job.run(commands, edit pixels, unlimited).spent == command_cost
 }
 
 test "any commands and any pauses match the model" (commands: List<Command>, allowances: List<u8>) {

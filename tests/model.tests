@@ -34,6 +34,42 @@ pub fn draw(
   (pixels, commands.size)
 }
 
+// The units that the commands cost, up to and including the first refused one.
+pub fn price(window: Rect, commands: [Command]) -> Int {
+  var units = 0
+  for command in commands {
+    units += 64
+    if is_refused(command, window) { break }
+    for y in 0..Int(window.height) { units += row_price(command, window.width, y) }
+  }
+
+  units
+}
+
+fn row_price(command: Command, width: Int, y: Int) -> Int {
+  var pixels = 0
+  for x in 0..width { pixels += Int(covers(command, x, y)) }
+  match command {
+    :fill(_, _) | :copy(_, _) => if pixels > 0 { 16 + pixels } else { 0 }
+    :line(_, _, _) => 8 * pixels
+    :triangle(a, b, c, _) => {
+      corners = [a, b, c]
+      is_level = corners.any(p => p.y <= y) and corners.any(p => p.y > y)
+      is_to_one_side = corners.all(p => p.x <= 0) or corners.all(p => p.x >= width)
+      if is_level and not is_to_one_side { 16 + pixels } else { 0 }
+    }
+  }
+}
+
+fn covers(command: Command, x: Int, y: Int) -> Bool {
+  match command {
+    :fill(area, _) => rect_covers(area, x, y)
+    :line(from, to, _) => line_covers(from, to, x, y)
+    :triangle(a, b, c, _) => triangle_covers(a, b, c, x, y)
+    :copy(source, to) => rect_covers(source, x - to.x + source.x, y - to.y + source.y)
+  }
+}
+
 fn is_refused(command: Command, window: Rect) -> Bool {
   match command {
     :fill(area, _) => area.width < 0 or area.height < 0

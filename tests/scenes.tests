@@ -2,7 +2,8 @@
 // window, so these aim at it.
 import pausedraw { Color, Command, Point, Rect, min_allowance }
 import ./helpers {
-  area, checked_run, expect_model, highest, new_job, new_screen, point, rect, screen_width,
+  area, checked_run, expect_model, highest, new_job, new_screen, point, rect, screen_height,
+  screen_width,
 }
 
 type Near = Int where -4 <= it <= 15
@@ -49,6 +50,22 @@ fn commands_for(steps: [Step]) -> List<Command> {
 
 test "any scene with any pauses matches the model" (steps: List<Step>, allowances: List<u8>) {
   expect_model(commands_for(steps), allowances.map(n => Size(n)))
+}
+
+type Side = Int where 0 <= it <= 3
+
+test "a tiny or empty window in any corner matches the model" (
+  steps: List<Step>,
+  width: Side,
+  height: Side,
+  is_right: Bool,
+  is_low: Bool,
+) {
+  x = if is_right { screen_width - width } else { 0 }
+  y = if is_low { screen_height - height } else { 0 }
+
+  // Most copies are refused here, which would hide the commands after them.
+  for command in commands_for(steps) { expect_model([command], window: rect(x, y, width, height)) }
 }
 
 test "a job that's copied at a pause finishes the same way" (steps: List<Step>, allowance: u16) {
