@@ -203,6 +203,7 @@ internal proof fn final_screen_ignores_outside(
     (next_a, next_b) = (shape.final_screen(job.window, a), shape.final_screen(job.window, b))
     screen_after_ignores_outside(commands, job.completed + 1, job.window, next_a, next_b)
   } else {
+    // Between commands, the rest of the list is all that there is.
     screen_after_ignores_outside(commands, job.completed, job.window, a, b)
   }
 }

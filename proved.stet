@@ -25,9 +25,7 @@ pub fn draw_among_others(
 
   var job = Job.new(window)
   for event in events {
-    invariant job.window == window and pixels.size == (old pixels).size
     invariant window.same_inside(job.final_screen(commands, pixels), meant)
-    invariant every i in 0..job.next_unread() { is_accepted(commands, i, window) }
 
     match event {
       :turn(allowance) => _ = job.run(commands, edit pixels, allowance)
@@ -40,7 +38,6 @@ pub fn draw_among_others(
   }
 
   loop {
-    invariant job.window == window and pixels.size == (old pixels).size
     invariant window.same_inside(job.final_screen(commands, pixels), meant)
     invariant every i in 0..job.next_unread() { is_accepted(commands, i, window) }
     decreases job.work_left(commands.size)

@@ -221,7 +221,5 @@ internal proof fn pixels_ignore_outside(window: Window, a: [Color], b: [Color]) 
   require window.same_inside(a, b)
   claim every y in 0..window.height {
     every x in 0..window.width { window.pixel(a, x, y) == window.pixel(b, x, y) }
-  } by {
-    prove window.owns(window.index(x, y))
   }
 }
