@@ -9,11 +9,13 @@ SPEC.md is a short brief. These are the choices that its owner may want to chang
 ## Rules that must always hold
 1. No call does more work than its allowance, whatever the coordinates are and however long the list is.
 2. A call with at least the minimum allowance gets closer to the end of the list, so every list ends.
-3. Pausing anywhere gives the same final pixels as running straight through.
+3. Pausing anywhere gives the same final pixels as running straight through, whatever other clients draw outside the rectangle meanwhile.
 4. A client never changes a pixel outside its rectangle.
-5. A client never sees a pixel from outside its rectangle.
+5. A client never sees a pixel from outside its rectangle, whether in its own pixels, a report or its saved job.
 6. No list of commands can crash the server, or make it allocate memory.
-7. A shape covers exactly the pixels that its geometry says, however much of it is clipped.
+7. A shape covers exactly the pixels that its geometry says, however much of it is clipped, and a copy delivers its source as it was.
+8. Every valid command is accepted, and a job never gets past an invalid one.
+9. The saved record is small, and its size is fixed.
 
 ## Other rules
 - A job keeps its window for life. To move or resize a window, start a new job on the commands from `completed` on, which begins a half-drawn command again. Finish a half-done overlapping copy first, since it has overwritten some of its source.
