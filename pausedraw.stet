@@ -6,12 +6,13 @@ pub module
 // This covers the modules in src/ too, so no list of commands can crash the server.
 must not panic
 
+import ./src/budget { Budget }
 import ./src/call { Progress }
 import ./src/commands as requests
 import ./src/meaning { is_accepted, refusal, screen_after, screen_after_ignores_outside }
 import ./src/shape { Shape, problem_with, shape_ignores_outside }
 import ./src/window as windows
-import ./src/work { changes_at_most, covers_steps, differences, max_shape_cost, pay }
+import ./src/work { changes_at_most, covers_steps, differences, max_shape_cost }
 
 pub type Color = requests.Color
 pub type Command = requests.Command
@@ -70,6 +71,11 @@ pub fn Job.run(edit self, commands: [Command], edit pixels: [Color], allowance: 
   claim before Window.fill_run(count: count) { count <= allowance }
   claim before Window.copy_run(count: count) { count <= allowance }
 
+  // A run takes a unit from a budget for each of its pixels, even one that doesn't change. The call
+  // has just one budget, so all its runs add up to no more than its allowance.
+  claim Budget.new.calls.size <= 1
+  claim before Budget.new(units) { units == allowance }
+
   // Each unit that it spends brings the end of the list closer.
   claim result.status is :refused(_)
     or @work_left(commands.size) + result.spent <= (old self).work_left(commands.size)
@@ -104,41 +110,50 @@ pub fn Job.run(edit self, commands: [Command], edit pixels: [Color], allowance: 
   claim never allocates
   claim never frees
 
-  var budget = allowance
+  var budget = Budget.new(allowance)
   status = @advance(commands, edit pixels, edit budget)
-  Report { status, spent: allowance - budget }
+  Report { status, spent: allowance - budget.units }
 }
 
-fn Job.advance(edit self, commands: [Command], edit pixels: [Color], edit budget: Size) -> Status {
+fn Job.advance(
+  edit self,
+  commands: [Command],
+  edit pixels: [Color],
+  edit budget: Budget,
+) -> Status {
   proved require pixels.size >= @window.screen_size()
   claim @window == old @window and @window.same_outside(old pixels, pixels)
   claim every secret: Color {
     if (old self).lacks(commands, old pixels, secret) { @lacks(commands, pixels, secret) }
   }
 
-  claim budget <= old budget and changes_at_most(old budget - budget, old pixels, pixels)
-  claim covers_steps(old budget - budget + row_cost)
-  claim if result is :paused { budget < min_allowance }
+  claim budget.units <= old budget.units
+    and changes_at_most(old budget.units - budget.units, old pixels, pixels)
+  claim covers_steps(old budget.units - budget.units + row_cost)
+  claim if result is :paused { budget.units < min_allowance }
   claim result is :refused(_)
-    or @work_left(commands.size) + (old budget - budget) <= (old self).work_left(commands.size)
+    or @work_left(commands.size) + (old budget.units - budget.units)
+      <= (old self).work_left(commands.size)
   claim @final_screen(commands, pixels) == (old self).final_screen(commands, old pixels)
   claim result is :paused or pixels == @final_screen(commands, pixels)
   claim result is :paused or @next_unread() == @completed
   claim if result is :finished { @completed >= commands.size }
   claim (old self).next_unread() <= @next_unread()
   claim every i in (old self).next_unread()..@next_unread() { is_accepted(commands, i, @window) }
-  claim (@progress(budget), result, pixels)
-    == (old self).progress(old budget).stop(commands, @window, old pixels)
+  claim (@progress(budget.units), result, pixels)
+    == (old self).progress(old budget.units).stop(commands, @window, old pixels)
 
   loop {
-    invariant @progress(budget).stop(commands, @window, pixels)
-      == (old self).progress(old budget).stop(commands, @window, old pixels)
-    invariant covers_steps(old budget - budget + if @shape is none { row_cost } else { 0 })
+    invariant @progress(budget.units).stop(commands, @window, pixels)
+      == (old self).progress(old budget.units).stop(commands, @window, old pixels)
+    invariant covers_steps(
+      old budget.units - budget.units + if @shape is none { row_cost } else { 0 }
+    )
     invariant @final_screen(commands, pixels) == (old self).final_screen(commands, old pixels)
 
     if @shape is none {
       command = commands.get(@completed) else return :finished
-      if not pay(edit budget, command_cost) { return :paused }
+      if not budget.pay(command_cost) { return :paused }
       if problem_with(command, @window) is some(problem) { return :refused(problem) }
       @shape = Shape.start(command, @window)
     }

@@ -2,11 +2,12 @@
 //
 // The source and the destination may overlap, and there's no buffer to keep the source in. So the
 // copy starts at the side that it's moving toward, and each pixel is read before it's overwritten.
+import ./budget { Budget }
 import ./commands { Color, Point, Rect }
 import ./meaning { copied_from }
 import ./span { Span }
 import ./window { Extent, Window }
-import ./work { changes_at_most, cost_of_rows, covers_steps, pay, row_cost }
+import ./work { changes_at_most, cost_of_rows, covers_steps, row_cost }
 
 // The sides and the span are the destination's. Its rows from top up to bottom haven't been
 // started.
@@ -48,16 +49,16 @@ pub fn Blit.start(window: Window, source: Rect, to: Point) -> Blit? {
 }
 
 // Copies as much as the budget pays for, and returns whether it finished.
-pub fn Blit.draw(edit self, window: Window, edit pixels: [Color], edit budget: Size) -> Bool {
+pub fn Blit.draw(edit self, window: Window, edit pixels: [Color], edit budget: Budget) -> Bool {
   proved require @fits(window) and pixels.size >= window.screen_size()
-  claim @fits(window) and budget <= old budget
+  claim @fits(window) and budget.units <= old budget.units
   claim window.same_outside(old pixels, pixels)
   claim window.gains_only(none, old pixels, pixels)
-  claim @work_left(window) + (old budget - budget) <= (old self).work_left(window)
-  claim changes_at_most(old budget - budget, old pixels, pixels)
-  claim covers_steps(old budget - budget + (old self).prepaid())
-  claim result or budget < row_cost
-  claim (self, budget, result) == (old self).after(old budget)
+  claim @work_left(window) + (old budget.units - budget.units) <= (old self).work_left(window)
+  claim changes_at_most(old budget.units - budget.units, old pixels, pixels)
+  claim covers_steps(old budget.units - budget.units + (old self).prepaid())
+  claim result or budget.units < row_cost
+  claim (self, budget.units, result) == (old self).after(old budget.units)
   claim every y in 0..window.height {
     every x in 0..window.width {
       @outcome(window, pixels, x, y) == (old self).outcome(window, old pixels, x, y)
@@ -68,9 +69,9 @@ pub fn Blit.draw(edit self, window: Window, edit pixels: [Color], edit budget: S
   }
 
   loop {
-    invariant @fits(window) and budget <= old budget
-    invariant covers_steps(old budget - budget + (old self).prepaid() - @prepaid())
-    invariant @after(budget) == (old self).after(old budget)
+    invariant @fits(window) and budget.units <= old budget.units
+    invariant covers_steps(old budget.units - budget.units + (old self).prepaid() - @prepaid())
+    invariant @after(budget.units) == (old self).after(old budget.units)
     invariant every y in 0..window.height {
       every x in 0..window.width {
         @outcome(window, pixels, x, y) == (old self).outcome(window, old pixels, x, y)
@@ -82,17 +83,16 @@ pub fn Blit.draw(edit self, window: Window, edit pixels: [Color], edit budget: S
 
     if @span.is_empty() {
       if @top == @bottom { return true }
-      if not pay(edit budget, row_cost) { return false }
+      if not budget.pay(row_cost) { return false }
       y = if @dy > 0 { @bottom - 1 } else { @top }
       @span = Span { y, left: @left, right: @right }
       if @dy > 0 { @bottom -= 1 } else { @top += 1 }
     }
 
-    count = min(@span.right - @span.left, budget)
+    count = min(@span.right - @span.left, budget.units)
     x = if @dx > 0 { @span.right - count } else { @span.left }
-    window.copy_run(edit pixels, x - @dx, @span.y - @dy, x, @span.y, count)
+    window.copy_run(edit pixels, edit budget, x - @dx, @span.y - @dy, x, @span.y, count)
     if @dx > 0 { @span.right -= count } else { @span.left += count }
-    budget -= count
     if not @span.is_empty() { return false }
   }
 }

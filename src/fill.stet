@@ -1,9 +1,10 @@
 // A rectangle that's being filled, from the top down.
+import ./budget { Budget }
 import ./commands { Color, Rect }
 import ./meaning { rect_covers }
 import ./span { Span }
 import ./window { Extent, Window }
-import ./work { changes_at_most, cost_of_rows, covers_steps, pay, row_cost }
+import ./work { changes_at_most, cost_of_rows, covers_steps, row_cost }
 
 // The rows from top up to bottom haven't been started.
 pub type Fill {
@@ -31,16 +32,21 @@ pub fn Fill.start(window: Window, area: Rect, color: Color) -> Fill? {
 }
 
 // Draws as much as the budget pays for, and returns whether it finished.
-pub simd fn Fill.draw(edit self, window: Window, edit pixels: [Color], edit budget: Size) -> Bool {
+pub simd fn Fill.draw(
+  edit self,
+  window: Window,
+  edit pixels: [Color],
+  edit budget: Budget,
+) -> Bool {
   proved require @fits(window) and pixels.size >= window.screen_size()
-  claim @fits(window) and budget <= old budget
+  claim @fits(window) and budget.units <= old budget.units
   claim window.same_outside(old pixels, pixels)
   claim @color == old @color and window.gains_only(@color, old pixels, pixels)
-  claim @work_left(window) + (old budget - budget) <= (old self).work_left(window)
-  claim changes_at_most(old budget - budget, old pixels, pixels)
-  claim covers_steps(old budget - budget + (old self).prepaid())
-  claim result or budget < row_cost
-  claim (self, budget, result) == (old self).after(old budget)
+  claim @work_left(window) + (old budget.units - budget.units) <= (old self).work_left(window)
+  claim changes_at_most(old budget.units - budget.units, old pixels, pixels)
+  claim covers_steps(old budget.units - budget.units + (old self).prepaid())
+  claim result or budget.units < row_cost
+  claim (self, budget.units, result) == (old self).after(old budget.units)
   claim every y in 0..window.height {
     every x in 0..window.width {
       @outcome(window, pixels, x, y) == (old self).outcome(window, old pixels, x, y)
@@ -51,9 +57,9 @@ pub simd fn Fill.draw(edit self, window: Window, edit pixels: [Color], edit budg
   }
 
   loop {
-    invariant @fits(window) and budget <= old budget
-    invariant covers_steps(old budget - budget + (old self).prepaid() - @prepaid())
-    invariant @after(budget) == (old self).after(old budget)
+    invariant @fits(window) and budget.units <= old budget.units
+    invariant covers_steps(old budget.units - budget.units + (old self).prepaid() - @prepaid())
+    invariant @after(budget.units) == (old self).after(old budget.units)
     invariant every y in 0..window.height {
       every x in 0..window.width {
         @outcome(window, pixels, x, y) == (old self).outcome(window, old pixels, x, y)
@@ -63,7 +69,7 @@ pub simd fn Fill.draw(edit self, window: Window, edit pixels: [Color], edit budg
 
     if @span.is_empty() {
       if @top == @bottom { return true }
-      if not pay(edit budget, row_cost) { return false }
+      if not budget.pay(row_cost) { return false }
       @span = Span { y: @top, left: @left, right: @right }
       @top += 1
     }

@@ -2,6 +2,7 @@
 // gives that pixel's position across the axis.
 part proofs/line
 
+import ./budget { Budget }
 import ./commands { Color, Point }
 import ./edge { Edge, Shift, Track, never_turns, stays_exact }
 import ./meaning { is_nearest, line_covers }
@@ -115,16 +116,16 @@ fn steps_to_enter(origin: i32, size: Extent, shift: Shift, length: Shift, bias: 
 }
 
 // Draws as much as the budget pays for, and returns whether it finished.
-pub fn Line.draw(edit self, window: Window, edit pixels: [Color], edit budget: Size) -> Bool {
+pub fn Line.draw(edit self, window: Window, edit pixels: [Color], edit budget: Budget) -> Bool {
   proved require @fits(window) and pixels.size >= window.screen_size()
-  claim @fits(window) and budget <= old budget
+  claim @fits(window) and budget.units <= old budget.units
   claim window.same_outside(old pixels, pixels)
   claim @color == old @color and window.gains_only(@color, old pixels, pixels)
-  claim @work_left() + (old budget - budget) <= (old self).work_left()
-  claim changes_at_most(old budget - budget, old pixels, pixels)
-  claim covers_steps(old budget - budget)
-  claim result or budget < line_pixel_cost
-  claim (self, budget, result) == (old self).after(window, old budget)
+  claim @work_left() + (old budget.units - budget.units) <= (old self).work_left()
+  claim changes_at_most(old budget.units - budget.units, old pixels, pixels)
+  claim covers_steps(old budget.units - budget.units)
+  claim result or budget.units < line_pixel_cost
+  claim (self, budget.units, result) == (old self).after(window, old budget.units)
   claim every y in 0..window.height {
     every x in 0..window.width {
       @outcome(window, pixels, x, y) == (old self).outcome(window, old pixels, x, y)
@@ -137,14 +138,14 @@ pub fn Line.draw(edit self, window: Window, edit pixels: [Color], edit budget: S
   breadth = if @is_steep { window.width } else { window.height }
 
   start = @along
-  stop = min(@end, start + budget / line_pixel_cost)
+  stop = min(@end, start + budget.units / line_pixel_cost)
 
   // A line that has left the window never comes back.
   while @along < stop and 0 <= @across.position < breadth {
     invariant covers_steps((@along - start) * line_pixel_cost)
     invariant start <= @along <= stop
-    invariant @after(window, budget - (@along - start) * line_pixel_cost)
-      == (old self).after(window, budget)
+    invariant @after(window, budget.units - (@along - start) * line_pixel_cost)
+      == (old self).after(window, budget.units)
 
     (x, y) = if @is_steep { (@across.position, @along) } else { (@along, @across.position) }
     window.set_pixel(edit pixels, x, y, @color)
@@ -152,7 +153,7 @@ pub fn Line.draw(edit self, window: Window, edit pixels: [Color], edit budget: S
     @across.step()
   }
 
-  budget -= (@along - start) * line_pixel_cost
+  budget.spend((@along - start) * line_pixel_cost)
   @along == @end or not (0 <= @across.position < breadth)
 }
 

@@ -1,5 +1,6 @@
 // A command that has been checked and clipped, with how far it has been drawn.
 import ./blit { Blit }
+import ./budget { Budget }
 import ./commands { Color, Command, Problem }
 import ./fill { Fill }
 import ./line { Line }
@@ -48,16 +49,16 @@ pub fn Shape.start(command: Command, window: Window) -> Shape? {
 }
 
 // Draws as much as the budget pays for, and returns whether it finished.
-pub fn Shape.draw(edit self, window: Window, edit pixels: [Color], edit budget: Size) -> Bool {
+pub fn Shape.draw(edit self, window: Window, edit pixels: [Color], edit budget: Budget) -> Bool {
   proved require @fits(window) and pixels.size >= window.screen_size()
-  claim @fits(window) and budget <= old budget
+  claim @fits(window) and budget.units <= old budget.units
   claim window.same_outside(old pixels, pixels)
   claim @paint() == (old self).paint() and window.gains_only(@paint(), old pixels, pixels)
-  claim @work_left(window) + (old budget - budget) <= (old self).work_left(window)
-  claim changes_at_most(old budget - budget, old pixels, pixels)
-  claim covers_steps(old budget - budget + (old self).prepaid())
-  claim result or budget < command_cost
-  claim (self, budget, result) == (old self).after(window, old budget)
+  claim @work_left(window) + (old budget.units - budget.units) <= (old self).work_left(window)
+  claim changes_at_most(old budget.units - budget.units, old pixels, pixels)
+  claim covers_steps(old budget.units - budget.units + (old self).prepaid())
+  claim result or budget.units < command_cost
+  claim (self, budget.units, result) == (old self).after(window, old budget.units)
   claim @final_screen(window, pixels) == (old self).final_screen(window, old pixels)
   claim if result { @final_screen(window, pixels) == pixels }
   claim pixels == (old self).screen_at(self, window, old pixels)

@@ -1,4 +1,5 @@
 // The part of a row that's still to be drawn. This is what lets a shape pause in mid-row.
+import ./budget { Budget }
 import ./commands { Color }
 import ./window { Extent, Window }
 import ./work { row_cost }
@@ -13,14 +14,13 @@ pub inline fn Span.paint(
   window: Window,
   edit pixels: [Color],
   color: Color,
-  edit budget: Size,
+  edit budget: Budget,
 ) {
   proved require @fits(window) and pixels.size >= window.screen_size()
 
-  count = min(@right - @left, budget)
-  window.fill_run(edit pixels, @left, @y, count, color)
+  count = min(@right - @left, budget.units)
+  window.fill_run(edit pixels, edit budget, @left, @y, count, color)
   @left += count
-  budget -= count
 }
 
 pub spec fn Span.fits(self, window: Window) -> Bool {

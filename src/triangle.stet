@@ -2,12 +2,13 @@
 // runs from the top corner to the bottom one, and one of the two short edges.
 part proofs/triangle
 
+import ./budget { Budget }
 import ./commands { Color, Point }
 import ./edge { Edge, Track, stays_exact }
 import ./meaning { passes_left, triangle_covers }
 import ./span { Span }
 import ./window { Extent, Window }
-import ./work { changes_at_most, cost_of_rows, covers_steps, pay, row_cost }
+import ./work { changes_at_most, cost_of_rows, covers_steps, row_cost }
 
 // The rows from top up to bottom haven't been started, and long and short are at the first of them.
 // lower waits at the middle corner's row, where it takes over from short.
@@ -87,17 +88,17 @@ pub simd fn Triangle.draw(
   edit self,
   window: Window,
   edit pixels: [Color],
-  edit budget: Size,
+  edit budget: Budget,
 ) -> Bool {
   proved require @fits(window) and pixels.size >= window.screen_size()
-  claim @fits(window) and budget <= old budget
+  claim @fits(window) and budget.units <= old budget.units
   claim window.same_outside(old pixels, pixels)
   claim @color == old @color and window.gains_only(@color, old pixels, pixels)
-  claim @work_left(window) + (old budget - budget) <= (old self).work_left(window)
-  claim changes_at_most(old budget - budget, old pixels, pixels)
-  claim covers_steps(old budget - budget + (old self).prepaid())
-  claim result or budget < row_cost
-  claim (self, budget, result) == (old self).after(window, old budget)
+  claim @work_left(window) + (old budget.units - budget.units) <= (old self).work_left(window)
+  claim changes_at_most(old budget.units - budget.units, old pixels, pixels)
+  claim covers_steps(old budget.units - budget.units + (old self).prepaid())
+  claim result or budget.units < row_cost
+  claim (self, budget.units, result) == (old self).after(window, old budget.units)
   claim every y in 0..window.height {
     every x in 0..window.width {
       @outcome(window, pixels, x, y) == (old self).outcome(window, old pixels, x, y)
@@ -108,9 +109,9 @@ pub simd fn Triangle.draw(
   }
 
   loop {
-    invariant @fits(window) and budget <= old budget
-    invariant covers_steps(old budget - budget + (old self).prepaid() - @prepaid())
-    invariant @after(window, budget) == (old self).after(window, old budget)
+    invariant @fits(window) and budget.units <= old budget.units
+    invariant covers_steps(old budget.units - budget.units + (old self).prepaid() - @prepaid())
+    invariant @after(window, budget.units) == (old self).after(window, old budget.units)
     invariant every y in 0..window.height {
       every x in 0..window.width {
         @outcome(window, pixels, x, y) == (old self).outcome(window, old pixels, x, y)
@@ -120,7 +121,7 @@ pub simd fn Triangle.draw(
 
     if @span.is_empty() {
       if @top == @bottom { return true }
-      if not pay(edit budget, row_cost) { return false }
+      if not budget.pay(row_cost) { return false }
       if @top == @middle { @short = @lower }
       (one, other) = (window.clip_x(@long.position), window.clip_x(@short.position))
       @span = Span { y: @top, left: min(one, other), right: max(one, other) }

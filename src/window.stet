@@ -1,4 +1,5 @@
 // A client's rectangle of the screen. This is the only module that indexes the screen's pixels.
+import ./budget { Budget }
 import ./commands { Color, Rect }
 import ./work { changes_at_most, only_a_run_changes }
 
@@ -77,16 +78,19 @@ internal inline fn Window.set_pixel(
   pixels[@offset(x, y)] = color
 }
 
-// Sets count pixels of row y, starting at column x.
+// Pays for count pixels of row y, starting at column x, and sets them.
 internal inline fn Window.fill_run(
   self,
   edit pixels: [Color],
+  edit budget: Budget,
   x: Extent,
   y: Extent,
   count: Extent,
   color: Color,
 ) {
   proved require @has_run(x, y, count) and pixels.size >= @screen_size()
+  proved require count <= budget.units
+  claim budget.units == old budget.units - count
   claim @same_outside(old pixels, pixels) and @gains_only(color, old pixels, pixels)
   claim changes_at_most(count, old pixels, pixels) by {
     only_a_run_changes(@index(x, y), count, old pixels, pixels)
@@ -103,6 +107,7 @@ internal inline fn Window.fill_run(
     }
   }
 
+  budget.spend(count)
   start = @offset(x, y)
   fill_pixels(edit pixels[start..start + count], color)
 }
@@ -127,10 +132,11 @@ inline fn fill_pixels(edit run: [Color], color: Color) {
   }
 }
 
-// Copies count pixels from one row to another, or within a row.
+// Pays for count pixels, and copies them from one row to another, or within a row.
 internal inline fn Window.copy_run(
   self,
   edit pixels: [Color],
+  edit budget: Budget,
   from_x: Extent,
   from_y: Extent,
   x: Extent,
@@ -139,6 +145,8 @@ internal inline fn Window.copy_run(
 ) {
   proved require @has_run(from_x, from_y, count) and @has_run(x, y, count)
   proved require pixels.size >= @screen_size()
+  proved require count <= budget.units
+  claim budget.units == old budget.units - count
   claim @same_outside(old pixels, pixels) and @gains_only(none, old pixels, pixels)
   claim changes_at_most(count, old pixels, pixels) by {
     only_a_run_changes(@index(x, y), count, old pixels, pixels)
@@ -155,6 +163,7 @@ internal inline fn Window.copy_run(
     }
   }
 
+  budget.spend(count)
   pixels.copy_items(@offset(from_x, from_y), @offset(x, y), count)
 }
 

@@ -14,13 +14,6 @@ pub const row_cost = 16
 // One visible pixel of a line, which may be in a new row each time.
 pub const line_pixel_cost = 8
 
-// Takes the price from the budget, unless the budget is too small.
-pub inline fn pay(edit budget: Size, price: Size) -> Bool {
-  if budget < price { return false }
-  budget -= price
-  true
-}
-
 // The most that this many rows can cost, if none is wider than width.
 pub spec fn cost_of_rows(rows: Int, width: Int) -> Int { rows * (row_cost + width) }
 
@@ -31,7 +24,7 @@ pub spec fn max_shape_cost(width: Int, height: Int) -> Int {
 
 // Whether this many units cover the steps that a call has really taken, even those that changed no
 // pixel. A claim can count calls but can't add up their arguments, so this leaves out the pixels of
-// rows.
+// rows. Window.fill_run and Window.copy_run pay for those themselves.
 pub spec fn covers_steps(units: Int) -> Bool {
   commands = max(problem_with.calls.size, Shape.start.calls.size)
   rows = Window.fill_run.calls.size + Window.copy_run.calls.size
