@@ -3,8 +3,9 @@
 import pausedraw { Color, Command, Point, Rect, min_allowance }
 import ./helpers {
   area, checked_run, expect_model, highest, new_job, new_screen, point, rect, screen_height,
-  screen_width,
+  screen_width, unlimited,
 }
+import ./model
 
 type Near = Int where -4 <= it <= 15
 type Small = Int where 0 <= it <= 9
@@ -123,4 +124,21 @@ test "a list that's rewritten between calls still stays in its window" (
   }
 
   for at, color in new_screen() { expect is_in(area, at) or pixels[at] == color }
+}
+
+test "when a list changes between calls, each command is drawn as it was when it started" (
+  turns: List<(List<Step>, u8)>,
+) {
+  var job = new_job(), pixels = new_screen(), started = List<Command>(), spent = 0
+  for (steps, allowance) in turns {
+    commands = commands_for(steps)
+    spent += checked_run(edit job, commands, edit pixels, allowance).spent
+
+    // None of these is refused, so any unit beyond the price of the earlier ones started another.
+    while model.price(area, started) < spent { started.push(commands[started.size]) }
+  }
+
+  spent += checked_run(edit job, [], edit pixels, unlimited).spent
+  expect (pixels, job.completed) == model.draw(new_screen(), screen_width, area, started)
+  expect spent == model.price(area, started)
 }
