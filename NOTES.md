@@ -18,7 +18,7 @@ SPEC.md is a short brief. These are the choices that its owner may want to chang
 9. The saved record is small, and its size is fixed.
 
 ## Other rules
-- A job keeps its window for life. To move or resize a window, start a new job on the commands from `completed` on, which begins a half-drawn command again. Finish a half-done overlapping copy first, since it has overwritten some of its source.
+- A job keeps its window for life. To move or resize a window, first run the job on an empty list until it reports `:finished`, which ends a half-drawn command and starts no other. Then start a new job on the commands from `completed` on. Without the first step, a half-done overlapping copy would begin again from a source that it has partly overwritten.
 - Commands may be added to the end of the list between calls, even after the job has finished.
 - A command is read once, when it's started. Changing it afterward doesn't affect what's drawn.
 - Each call that meets a refused command pays to check it again.

@@ -1,6 +1,9 @@
 import bytes
-import pausedraw { Command, OffScreen, Report, Window, command_cost, min_allowance }
-import ./helpers { expect_model, highest, new_job, new_screen, point, rect, unlimited }
+import pausedraw { Command, OffScreen, Report, Window, command_cost, min_allowance, row_cost }
+import ./helpers {
+  area, expect_model, highest, new_job, new_screen, point, rect, screen_width, unlimited,
+}
+import ./model
 
 test "a window has to be within the screen" {
   expect Window.new(8, 6, rect(0, 0, 8, 6)).width == 8
@@ -73,6 +76,20 @@ test "a command that has been started isn't read again" {
   expect job.run([:fill(rect(0, 0, 2, 1), 1)], edit pixels, command_cost).status == :paused
   expect job.run([:fill(rect(0, 0, 9, 9), 2)], edit pixels, unlimited).status == :finished
   expect pixels.filter(c => c < 1000) == [1, 1]
+}
+
+test "an empty list finishes a half-done copy and starts nothing, so a new job can take over" {
+  var job = new_job(), pixels = new_screen()
+  scroll = Command.copy(rect(0, 0, 10, 9), point(1, 0))
+  commands = [scroll, scroll]
+  expect job.run(commands, edit pixels, command_cost + row_cost + 3).status == :paused
+
+  while job.run([], edit pixels, 1000).status is :paused {}
+  expect job.completed == 1
+
+  var next = new_job()
+  expect next.run(commands[job.completed..], edit pixels, unlimited).status == :finished
+  expect pixels == model.draw(new_screen(), screen_width, area, commands).0
 }
 
 fn is_plain<T: Plain>(_value: T) -> Bool { true }
