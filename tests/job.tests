@@ -56,6 +56,7 @@ test "a job stops at a refused command, and stays there" {
 
   // Each call pays to check it again.
   expect job.run(commands, edit pixels, unlimited).spent == command_cost
+  expect job.run(commands, edit pixels, command_cost - 1) == Report { status: :paused, spent: 0 }
 }
 
 test "any commands and any pauses match the model" (commands: List<Command>, allowances: List<u8>) {
