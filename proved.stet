@@ -25,6 +25,7 @@ pub fn draw_among_others(
 
   var job = Job.new(window)
   for event in events {
+    // Neither a turn nor someone else's write changes how the window will end up.
     invariant window.same_inside(job.final_screen(commands, pixels), meant)
 
     match event {
