@@ -19,6 +19,7 @@ pub type Command = requests.Command
 pub type Point = requests.Point
 pub type Problem = requests.Problem
 pub type Rect = requests.Rect
+pub type Source = requests.Source
 pub type Extent = windows.Extent
 pub type OffScreen = windows.OffScreen
 pub type Window = windows.Window
@@ -26,6 +27,7 @@ pub type Window = windows.Window
 pub const command_cost = work.command_cost
 pub const row_cost = work.row_cost
 pub const line_pixel_cost = work.line_pixel_cost
+pub const sampled_pixel_cost = work.sampled_pixel_cost
 
 // The price of the dearest step. A call with at least this allowance always makes progress.
 pub const min_allowance = command_cost
@@ -56,7 +58,14 @@ pub fn Job.new(window: Window) -> Job {
 
 // Draws from where the last call stopped, until the list ends, a command is refused or the next
 // step would exceed the allowance. Pass the same list each time, and the whole screen's pixels.
-pub fn Job.run(edit self, commands: [Command], edit pixels: [Color], allowance: Size) -> Report {
+// Pictures are drawn from the client's data, which may change between calls.
+pub fn Job.run(
+  edit self,
+  commands: [Command],
+  edit pixels: [Color],
+  allowance: Size,
+  data: [u32] = [],
+) -> Report {
   require pixels.size >= @window.screen_size()
 
   // It keeps to its allowance, and only pauses when it can't pay for another step.
@@ -70,6 +79,7 @@ pub fn Job.run(edit self, commands: [Command], edit pixels: [Color], allowance: 
   claim covers_steps(result.spent + row_cost)
   claim before Window.fill_run(count: count) { count <= allowance }
   claim before Window.copy_run(count: count) { count <= allowance }
+  claim before Window.picture_run(count: count) { count <= allowance }
 
   // A run takes a unit from a budget for each of its pixels, even one that doesn't change. The call
   // has just one budget, so all its runs add up to no more than its allowance.
@@ -80,38 +90,50 @@ pub fn Job.run(edit self, commands: [Command], edit pixels: [Color], allowance: 
   claim result.status is :refused(_)
     or @work_left(commands.size) + result.spent <= (old self).work_left(commands.size)
 
-  // It only stops for good at the end of the list, or at a command that has a problem.
-  claim result.status is :paused or @next_unread() == @completed
+  // If the data no longer holds the source of a half-drawn command, it's refused and does nothing.
+  spec is_stalled = (old self).is_outside_data(data.size)
+  claim if is_stalled {
+    result == Report { status: :refused(:outside_data), spent: 0 }
+      and self == old self
+      and pixels == old pixels
+  }
+
+  // Otherwise it only stops for good at the end of the list, or at a command that has a problem.
+  claim result.status is :paused or is_stalled or @next_unread() == @completed
   claim if result.status is :finished { @completed >= commands.size }
-  claim if result.status is :refused(problem) {
+  claim if result.status is :refused(problem) and not is_stalled {
     @completed < commands.size
-      and refusal(commands[@completed], @window.width, @window.height) == problem
+      and refusal(commands[@completed], @window.width, @window.height, data.size) == problem
   }
 
   // It never goes back, or gets past a command that it should have refused.
   claim (old self).next_unread() <= @next_unread()
-  claim every i in (old self).next_unread()..@next_unread() { is_accepted(commands, i, @window) }
+  claim every i in (old self).next_unread()..@next_unread() {
+    is_accepted(commands, i, @window, data.size)
+  }
 
   // The final pixels are those that the commands mean, wherever it pauses.
-  claim @final_screen(commands, pixels) == (old self).final_screen(commands, old pixels)
-  claim result.status is :paused or pixels == @final_screen(commands, pixels)
+  claim @final_screen(commands, pixels, data) == (old self).final_screen(commands, old pixels, data)
+  claim result.status is :paused or pixels == @final_screen(commands, pixels, data)
 
   // Nothing outside the window is changed, and no color from there gets in.
   claim @window == old @window and @window.same_outside(old pixels, pixels)
   claim every secret: Color {
-    if (old self).lacks(commands, old pixels, secret) { @lacks(commands, pixels, secret) }
+    if (old self).lacks(commands, old pixels, secret, data) {
+      @lacks(commands, pixels, secret, data)
+    }
   }
 
   // proved.stet shows from this that nothing outside the window has any effect on a call.
   claim (@progress(allowance - result.spent), result.status, pixels)
-    == (old self).progress(allowance).stop(commands, @window, old pixels)
+    == (old self).progress(allowance).stop(commands, @window, old pixels, data)
 
   claim terminates
   claim never allocates
   claim never frees
 
   var budget = Budget.new(allowance)
-  status = @advance(commands, edit pixels, edit budget)
+  status = @advance(commands, edit pixels, edit budget, data)
   Report { status, spent: allowance - budget.units }
 }
 
@@ -120,11 +142,14 @@ fn Job.advance(
   commands: [Command],
   edit pixels: [Color],
   edit budget: Budget,
+  data: [u32],
 ) -> Status {
   proved require pixels.size >= @window.screen_size()
   claim @window == old @window and @window.same_outside(old pixels, pixels)
   claim every secret: Color {
-    if (old self).lacks(commands, old pixels, secret) { @lacks(commands, pixels, secret) }
+    if (old self).lacks(commands, old pixels, secret, data) {
+      @lacks(commands, pixels, secret, data)
+    }
   }
 
   claim budget.units <= old budget.units
@@ -134,37 +159,50 @@ fn Job.advance(
   claim result is :refused(_)
     or @work_left(commands.size) + (old budget.units - budget.units)
       <= (old self).work_left(commands.size)
-  claim @final_screen(commands, pixels) == (old self).final_screen(commands, old pixels)
-  claim result is :paused or pixels == @final_screen(commands, pixels)
-  claim result is :paused or @next_unread() == @completed
+  claim @final_screen(commands, pixels, data) == (old self).final_screen(commands, old pixels, data)
+  claim result is :paused or pixels == @final_screen(commands, pixels, data)
+  claim result is :paused or (old self).is_outside_data(data.size) or @next_unread() == @completed
   claim if result is :finished { @completed >= commands.size }
   claim (old self).next_unread() <= @next_unread()
-  claim every i in (old self).next_unread()..@next_unread() { is_accepted(commands, i, @window) }
+  claim every i in (old self).next_unread()..@next_unread() {
+    is_accepted(commands, i, @window, data.size)
+  }
+
   claim (@progress(budget.units), result, pixels)
-    == (old self).progress(old budget.units).stop(commands, @window, old pixels)
+    == (old self).progress(old budget.units).stop(commands, @window, old pixels, data)
+
+  // This is free, since the call has to say so whatever its allowance is.
+  if @is_outside_data(data.size) { return :refused(:outside_data) }
 
   loop {
-    invariant @progress(budget.units).stop(commands, @window, pixels)
-      == (old self).progress(old budget.units).stop(commands, @window, old pixels)
+    invariant not @is_outside_data(data.size)
+    invariant @progress(budget.units).stop(commands, @window, pixels, data)
+      == (old self).progress(old budget.units).stop(commands, @window, old pixels, data)
     invariant covers_steps(
       old budget.units - budget.units + if @shape is none { row_cost } else { 0 }
     )
-    invariant @final_screen(commands, pixels) == (old self).final_screen(commands, old pixels)
+    invariant @final_screen(commands, pixels, data)
+      == (old self).final_screen(commands, old pixels, data)
 
     if @shape is none {
       command = commands.get(@completed) else return :finished
       if not budget.pay(command_cost) { return :paused }
-      if problem_with(command, @window) is some(problem) { return :refused(problem) }
+      if problem_with(command, @window, data.size) is some(problem) { return :refused(problem) }
       @shape = Shape.start(command, @window)
     }
 
-    if edit @shape is some(shape) and not shape.draw(@window, edit pixels, edit budget) {
+    if edit @shape is some(shape) and not shape.draw(@window, edit pixels, edit budget, data) {
       return :paused
     }
 
     @shape = none
     @completed += 1
   }
+}
+
+// Whether a command is half-drawn, and data of this many words doesn't hold its whole source.
+fn Job.is_outside_data(self, data_size: Size) -> Bool {
+  @shape is some(shape) and shape.is_outside_data(data_size)
 }
 
 internal spec fn Job.progress(self, budget: Size) -> Progress {
@@ -174,19 +212,25 @@ internal spec fn Job.progress(self, budget: Size) -> Progress {
 // The index of the first command that hasn't been started.
 pub spec fn Job.next_unread(self) -> Int { @completed + Int(@shape is not none) }
 
-// Whether the client has no way to know this color: it isn't in the window, in the list or in the
-// shape that's being drawn.
-pub spec fn Job.lacks(self, commands: [Command], pixels: [Color], color: Color) -> Bool {
+// Whether the client has no way to know this color: it isn't in the window, and neither the list
+// nor the shape that's being drawn can paint it from this data.
+pub spec fn Job.lacks(
+  self,
+  commands: [Command],
+  pixels: [Color],
+  color: Color,
+  data: [u32],
+) -> Bool {
   @window.lacks(pixels, color)
-    and (every command in commands { command.paint() != color })
-    and if @shape is some(shape) { shape.paint() != color }
+    and (every command in commands { not command.may_paint(color, data) })
+    and if @shape is some(shape) { not shape.may_paint(color, data) }
 }
 
 // The most that the rest of a list of this size can cost. It doesn't depend on any coordinates.
 pub spec fn Job.work_left(self, list_size: Int) -> Int {
   claim result >= 0
 
-  per_command = command_cost + max_shape_cost(@window.width, @window.height)
+  per_command = command_cost + max_shape_cost(@window.width, @window.height, sampled_pixel_cost)
   if @shape is some(shape) {
     shape.work_left(@window) + max(list_size - @completed - 1, 0) * per_command
   } else {
@@ -194,12 +238,14 @@ pub spec fn Job.work_left(self, list_size: Int) -> Int {
   }
 }
 
-// The screen as it will be when the job has finished or been refused. No allowance comes into it.
-pub spec fn Job.final_screen(self, commands: [Command], pixels: [Color]) -> [Color] {
+// The screen as it will be when the job has finished or been refused, if the data stays as it is.
+// No allowance comes into it.
+pub spec fn Job.final_screen(self, commands: [Command], pixels: [Color], data: [u32]) -> [Color] {
+  if @is_outside_data(data.size) { return pixels }
   if @shape is some(shape) {
-    screen_after(commands, @completed + 1, @window, shape.final_screen(@window, pixels))
+    screen_after(commands, @completed + 1, @window, shape.final_screen(@window, pixels, data), data)
   } else {
-    screen_after(commands, @completed, @window, pixels)
+    screen_after(commands, @completed, @window, pixels, data)
   }
 }
 
@@ -209,16 +255,21 @@ internal proof fn final_screen_ignores_outside(
   commands: [Command],
   a: [Color],
   b: [Color],
+  data: [u32],
 ) {
   require job.window.same_inside(a, b)
-  claim job.window.same_inside(job.final_screen(commands, a), job.final_screen(commands, b))
+  claim job.window.same_inside(
+    job.final_screen(commands, a, data),
+    job.final_screen(commands, b, data),
+  )
 
   if job.shape is some(shape) {
-    shape_ignores_outside(shape, job.window, a, b)
-    (next_a, next_b) = (shape.final_screen(job.window, a), shape.final_screen(job.window, b))
-    screen_after_ignores_outside(commands, job.completed + 1, job.window, next_a, next_b)
+    shape_ignores_outside(shape, job.window, a, b, data)
+    (next_a, next_b) =
+      (shape.final_screen(job.window, a, data), shape.final_screen(job.window, b, data))
+    screen_after_ignores_outside(commands, job.completed + 1, job.window, next_a, next_b, data)
   } else {
     // Between commands, the rest of the list is all that there is.
-    screen_after_ignores_outside(commands, job.completed, job.window, a, b)
+    screen_after_ignores_outside(commands, job.completed, job.window, a, b, data)
   }
 }

@@ -12,38 +12,39 @@ pub fn draw_among_others(
   window: Window,
   commands: [Command],
   edit pixels: [Color],
+  data: [u32],
   events: [Event],
 ) -> Job {
   require pixels.size >= window.screen_size()
-  spec meant = screen_after(commands, 0, window, old pixels)
+  spec meant = screen_after(commands, 0, window, old pixels, data)
   claim window.same_inside(pixels, meant)
 
   // It has drawn every command up to the first one that has to be refused.
-  claim every i in 0..result.completed { is_accepted(commands, i, window) }
-  claim not is_accepted(commands, result.completed, window)
+  claim every i in 0..result.completed { is_accepted(commands, i, window, data.size) }
+  claim not is_accepted(commands, result.completed, window, data.size)
   claim terminates
 
   var job = Job.new(window)
   for event in events {
     // Neither a turn nor someone else's write changes how the window will end up.
-    invariant window.same_inside(job.final_screen(commands, pixels), meant)
+    invariant window.same_inside(job.final_screen(commands, pixels, data), meant)
 
     match event {
-      :turn(allowance) => _ = job.run(commands, edit pixels, allowance)
+      :turn(allowance) => _ = job.run(commands, edit pixels, allowance, data)
       :other_write(index, color) => if index < pixels.size and is_outside(window, index) {
         spec before = pixels
         pixels[index] = color
-        proof pausedraw.final_screen_ignores_outside(job, commands, before, pixels)
+        proof pausedraw.final_screen_ignores_outside(job, commands, before, pixels, data)
       }
     }
   }
 
   loop {
-    invariant window.same_inside(job.final_screen(commands, pixels), meant)
-    invariant every i in 0..job.next_unread() { is_accepted(commands, i, window) }
+    invariant window.same_inside(job.final_screen(commands, pixels, data), meant)
+    invariant every i in 0..job.next_unread() { is_accepted(commands, i, window, data.size) }
     decreases job.work_left(commands.size)
 
-    if job.run(commands, edit pixels, min_allowance).status is not :paused { return job }
+    if job.run(commands, edit pixels, min_allowance, data).status is not :paused { return job }
   }
 }
 
@@ -62,12 +63,13 @@ pub fn run_neighbor(
   commands: [Command],
   edit pixels: [Color],
   allowance: Size,
+  data: [u32],
 ) {
   require pixels.size >= neighbor.window.screen_size()
   proved require are_apart(ours, neighbor.window)
   claim ours.same_inside(old pixels, pixels)
 
-  _ = neighbor.run(commands, edit pixels, allowance)
+  _ = neighbor.run(commands, edit pixels, allowance, data)
 }
 
 pub spec fn are_apart(a: Window, b: Window) -> Bool {
@@ -87,14 +89,15 @@ pub fn run_on_two_screens(
   edit a: [Color],
   edit b: [Color],
   allowance: Size,
+  data: [u32],
 ) -> Bool {
   require a.size >= job.window.screen_size(), b.size >= job.window.screen_size()
   claim result
   claim if job.window.same_inside(old a, old b) { job.window.same_inside(a, b) }
 
-  proof stop_ignores_outside(job.progress(allowance), commands, job.window, a, b)
+  proof stop_ignores_outside(job.progress(allowance), commands, job.window, a, b, data)
   var job_a = copy job, job_b = copy job
-  report_a = job_a.run(commands, edit a, allowance)
-  report_b = job_b.run(commands, edit b, allowance)
+  report_a = job_a.run(commands, edit a, allowance, data)
+  report_b = job_b.run(commands, edit b, allowance, data)
   report_a == report_b and job_a == job_b
 }

@@ -15,32 +15,34 @@ pub spec fn Progress.stop(
   commands: [Command],
   window: Window,
   pixels: [Color],
+  data: [u32],
 ) -> (Progress, Status, [Color]) {
   decreases (@budget, Int(@shape is not none))
 
   if @shape is some(shape) {
+    if shape.is_outside_data(data.size) { return (self, :refused(:outside_data), pixels) }
     (later, budget, is_done) = shape.after(window, @budget)
-    screen = shape.screen_at(later, window, pixels)
+    screen = shape.screen_at(later, window, pixels, data)
     if not is_done {
       return (Progress { ..self, shape: later, budget }, :paused, screen)
     }
 
     return Progress { completed: @completed + 1, shape: none, budget }.stop(
-      commands, window, screen,
+      commands, window, screen, data,
     )
   }
 
   command = commands.get(@completed) else return (self, :finished, pixels)
   if @budget < command_cost { return (self, :paused, pixels) }
-  if problem_with(command, window) is some(problem) {
+  if problem_with(command, window, data.size) is some(problem) {
     return (Progress { ..self, budget: @budget - command_cost }, :refused(problem), pixels)
   }
 
-  @after_start(command, window).stop(commands, window, pixels)
+  @after_start(command, window, data.size).stop(commands, window, pixels, data)
 }
 
-spec fn Progress.after_start(self, command: Command, window: Window) -> Progress {
-  require @budget >= command_cost, problem_with(command, window) is none
+spec fn Progress.after_start(self, command: Command, window: Window, data_size: Size) -> Progress {
+  require @budget >= command_cost, problem_with(command, window, data_size) is none
 
   shape = Shape.start(command, window)
   Progress { completed: @completed + Int(shape is none), shape, budget: @budget - command_cost }
@@ -53,9 +55,10 @@ pub proof fn stop_ignores_outside(
   window: Window,
   a: [Color],
   b: [Color],
+  data: [u32],
 ) {
-  spec on_a = progress.stop(commands, window, a)
-  spec on_b = progress.stop(commands, window, b)
+  spec on_a = progress.stop(commands, window, a, data)
+  spec on_b = progress.stop(commands, window, b, data)
 
   require if progress.shape is some(shape) { shape.fits(window) }
 
@@ -66,18 +69,26 @@ pub proof fn stop_ignores_outside(
 
   if progress.shape is some(shape) {
     (later, budget, _) = shape.after(window, progress.budget)
-    if window.same_inside(a, b) { pause_ignores_outside(shape, later, window, a, b) }
+    if window.same_inside(a, b) { pause_ignores_outside(shape, later, window, a, b, data) }
     next = Progress { completed: progress.completed + 1, shape: none, budget }
     stop_ignores_outside(
       next,
       commands,
       window,
-      shape.screen_at(later, window, a),
-      shape.screen_at(later, window, b),
+      shape.screen_at(later, window, a, data),
+      shape.screen_at(later, window, b, data),
+      data,
     )
   } else if commands.get(progress.completed) is some(command)
       and progress.budget >= command_cost
-      and problem_with(command, window) is none {
-    stop_ignores_outside(progress.after_start(command, window), commands, window, a, b)
+      and problem_with(command, window, data.size) is none {
+    stop_ignores_outside(
+      progress.after_start(command, window, data.size),
+      commands,
+      window,
+      a,
+      b,
+      data,
+    )
   }
 }

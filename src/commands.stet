@@ -6,6 +6,10 @@ pub data Point { x: i32, y: i32 }
 // The pixels from (x, y) up to, but not including, (x + width, y + height).
 pub data Rect { x: i32, y: i32, width: i32, height: i32 }
 
+// Where a picture is in the client's data. Its column c of row r is element start + r * stride + c.
+// The stride may be zero or negative.
+pub data Source { start: i32, stride: i32, width: i32, height: i32 }
+
 // The package gives the bits no meaning, and never blends them.
 pub type Color = u32
 
@@ -21,14 +25,18 @@ pub type Command =
   // Copies a rectangle so that its top left lands on the point. The two places may overlap.
   | copy(Rect, Point)
 
+  // Stretches the source over the rectangle. An element is a word of the data, which is its color.
+  | image(Source, Rect)
+
 // Why a command was refused.
-pub type Problem = negative_size | source_outside
+pub type Problem = negative_size | source_outside | outside_data
 
 Problem is Shown {
   fn text(self) -> Text {
     match self {
       :negative_size => "a rectangle's width or height is negative"
       :source_outside => "a copy's source isn't within the window"
+      :outside_data => "a picture's source isn't within the data"
     }
   }
 }
@@ -45,10 +53,11 @@ pub fn Rect.is_within(self, width: Int, height: Int) -> Bool {
   @x >= 0 and @y >= 0 and @right() <= width and @bottom() <= height
 }
 
-// The color that it draws with. A copy has none.
-pub spec fn Command.paint(self) -> Color? {
+// Whether it might draw with this color. A copy has none of its own.
+pub spec fn Command.may_paint(self, color: Color, data: [u32]) -> Bool {
   match self {
-    :fill(_, color) | :line(_, _, color) | :triangle(_, _, _, color) => color
-    :copy(_, _) => none
+    :fill(_, paint) | :line(_, _, paint) | :triangle(_, _, _, paint) => color == paint
+    :copy(_, _) => false
+    :image(_, _) => data.has(color)
   }
 }

@@ -1,6 +1,6 @@
 // What each command means, from README.md's words. The claims judge the code by this, so it mustn't
 // call any of the code, not even a helper such as Rect.right.
-import ./commands { Color, Command, Point, Problem, Rect }
+import ./commands { Color, Command, Point, Problem, Rect, Source }
 import ./window { Window, pixels_ignore_outside }
 
 // The screen after the commands from first on, up to any that's refused.
@@ -9,18 +9,19 @@ pub spec fn screen_after(
   first: Int,
   window: Window,
   pixels: [Color],
+  data: [u32],
 ) -> [Color] {
   decreases commands.size - first
 
-  if not is_accepted(commands, first, window) { return pixels }
-  screen_after(commands, first + 1, window, drawn(commands[first], window, pixels))
+  if not is_accepted(commands, first, window, data.size) { return pixels }
+  screen_after(commands, first + 1, window, drawn(commands[first], window, pixels, data), data)
 }
 
 // The screen after one command.
-pub spec fn drawn(command: Command, window: Window, pixels: [Color]) -> [Color] {
+pub spec fn drawn(command: Command, window: Window, pixels: [Color], data: [u32]) -> [Color] {
   range_list(0, pixels.size).map(i => {
     (x, y) = window.position(i)
-    if window.owns(i) { color_after(command, window, pixels, x, y) } else { pixels[i] }
+    if window.owns(i) { color_after(command, window, pixels, data, x, y) } else { pixels[i] }
   })
 }
 
@@ -30,6 +31,7 @@ pub spec fn color_after(
   command: Command,
   window: Window,
   pixels: [Color],
+  data: [u32],
   x: Int,
   y: Int,
 ) -> Color {
@@ -42,11 +44,13 @@ pub spec fn color_after(
       (from_x, from_y) = copied_from(source, to, x, y) else return before
       window.pixel(pixels, from_x, from_y)
     }
+    :image(source, area) => image_color(source, area, data, x, y) else before
   }
 }
 
-// Why a command has to be refused in a window of this size. Any other has to be accepted.
-pub spec fn refusal(command: Command, width: Int, height: Int) -> Problem? {
+// Why a command has to be refused in a window of this size, with data of this many words. Any
+// other has to be accepted.
+pub spec fn refusal(command: Command, width: Int, height: Int, data_size: Int) -> Problem? {
   match command {
     :fill(area, _) => if area.width < 0 or area.height < 0 { :negative_size } else { none }
     :line(_, _, _) | :triangle(_, _, _, _) => none
@@ -58,12 +62,31 @@ pub spec fn refusal(command: Command, width: Int, height: Int) -> Problem? {
 
       if reads_inside { none } else { :source_outside }
     }
+    :image(source, area) => picture_refusal(source, area, data_size)
   }
 }
 
+pub spec fn picture_refusal(source: Source, area: Rect, elements: Int) -> Problem? {
+  smallest = min(min(source.width, source.height), min(area.width, area.height))
+  if smallest < 0 { return :negative_size }
+  if smallest == 0 or source_is_within(source, elements) { none } else { :outside_data }
+}
+
+// Whether data with this many elements has all of the source's.
+pub spec fn source_is_within(source: Source, elements: Int) -> Bool {
+  every row in 0..source.height {
+    every column in 0..source.width { 0 <= element(source, column, row) < elements }
+  }
+}
+
+pub spec fn element(source: Source, column: Int, row: Int) -> Int {
+  source.start + row * source.stride + column
+}
+
 // Whether the list has a command at this index, and it isn't one to refuse.
-pub spec fn is_accepted(commands: [Command], index: Int, window: Window) -> Bool {
-  commands.get(index) is some(command) and refusal(command, window.width, window.height) is none
+pub spec fn is_accepted(commands: [Command], index: Int, window: Window, data_size: Int) -> Bool {
+  commands.get(index) is some(command)
+    and refusal(command, window.width, window.height, data_size) is none
 }
 
 pub spec fn rect_covers(area: Rect, x: Int, y: Int) -> Bool {
@@ -74,6 +97,26 @@ pub spec fn rect_covers(area: Rect, x: Int, y: Int) -> Bool {
 pub spec fn copied_from(source: Rect, to: Point, x: Int, y: Int) -> (Int, Int)? {
   (from_x, from_y) = (source.x + (x - to.x), source.y + (y - to.y))
   if rect_covers(source, from_x, from_y) { (from_x, from_y) } else { none }
+}
+
+// The element under this pixel's center, or none if the picture doesn't cover the pixel.
+pub spec fn element_under(source: Source, area: Rect, x: Int, y: Int) -> Int? {
+  if source.width <= 0 or source.height <= 0 or not rect_covers(area, x, y) { return none }
+  column = stretched(x - area.x, source.width, area.width)
+  row = stretched(y - area.y, source.height, area.height)
+  element(source, column, row)
+}
+
+// The source's column that the area's column takes, and likewise for rows.
+pub spec fn stretched(index: Int, source_size: Int, area_size: Int) -> Int {
+  require area_size > 0
+
+  ((2 * index + 1) * source_size).floor_div(2 * area_size)
+}
+
+// The color that an image gives this pixel, or none if it leaves the pixel alone.
+pub spec fn image_color(source: Source, area: Rect, data: [u32], x: Int, y: Int) -> Color? {
+  data.get(try element_under(source, area, x, y))
 }
 
 pub spec fn line_covers(from: Point, to: Point, x: Int, y: Int) -> Bool {
@@ -117,23 +160,25 @@ pub proof fn screen_after_ignores_outside(
   window: Window,
   a: [Color],
   b: [Color],
+  data: [u32],
 ) {
   require window.same_inside(a, b)
   claim window.same_inside(
-    screen_after(commands, first, window, a),
-    screen_after(commands, first, window, b),
+    screen_after(commands, first, window, a, data),
+    screen_after(commands, first, window, b, data),
   )
   decreases commands.size - first
 
-  if is_accepted(commands, first, window) {
+  if is_accepted(commands, first, window, data.size) {
     command = commands[first]
     pixels_ignore_outside(window, a, b)
     screen_after_ignores_outside(
       commands,
       first + 1,
       window,
-      drawn(command, window, a),
-      drawn(command, window, b),
+      drawn(command, window, a, data),
+      drawn(command, window, b, data),
+      data,
     )
   }
 }

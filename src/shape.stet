@@ -5,15 +5,17 @@ import ./commands { Color, Command, Problem }
 import ./fill { Fill }
 import ./line { Line }
 import ./meaning { drawn, refusal }
+import ./picture { Picture }
+import ./stamp { Stamp }
 import ./triangle { Triangle }
 import ./window { Window, pixels_ignore_outside }
-import ./work { changes_at_most, command_cost, covers_steps, max_shape_cost }
+import ./work { changes_at_most, command_cost, covers_steps, max_shape_cost, sampled_pixel_cost }
 
-pub type Shape = fill(Fill) | line(Line) | triangle(Triangle) | blit(Blit)
+pub type Shape = fill(Fill) | line(Line) | triangle(Triangle) | blit(Blit) | stamp(Stamp)
 
-// Returns why the command can't be run in this window, if it can't.
-pub fn problem_with(command: Command, window: Window) -> Problem? {
-  claim result == refusal(command, window.width, window.height)
+// Returns why the command can't be run in this window with data of this many words, if it can't.
+pub fn problem_with(command: Command, window: Window, data_size: Size) -> Problem? {
+  claim result == refusal(command, window.width, window.height, data_size)
 
   match command {
     :fill(area, _) => if area.has_negative_size() { :negative_size } else { none }
@@ -23,21 +25,33 @@ pub fn problem_with(command: Command, window: Window) -> Problem? {
       if source.is_empty() or source.is_within(window.width, window.height) { return none }
       :source_outside
     }
+    :image(source, area) => Picture.image(source, area).problem(data_size)
   }
 }
 
-// Takes a command that has no problem. Returns none if there's nothing to draw.
+// Takes a command that has no problem, given enough data. Returns none if there's nothing to draw.
 pub fn Shape.start(command: Command, window: Window) -> Shape? {
-  proved require problem_with(command, window) is none
-  claim if result is some(shape) { shape.fits(window) and shape.paint() == command.paint() }
+  proved require problem_with(command, window, 0) is none | some(:outside_data)
+  claim if result is some(shape) { shape.fits(window) and shape.prepaid() == 0 }
   claim if result is some(shape) {
-    shape.work_left(window) <= max_shape_cost(window.width, window.height) and shape.prepaid() == 0
+    every color: Color {
+      every data: [u32] {
+        shape.may_paint(color, data) == command.may_paint(color, data)
+      }
+    }
+  }
+
+  claim if result is some(shape) {
+    pixel_cost = if shape is :stamp(_) { sampled_pixel_cost } else { 1 }
+    shape.work_left(window) <= max_shape_cost(window.width, window.height, pixel_cost)
   }
 
   // Drawing it to its end does just what the command means.
   claim every pixels: [Color] {
-    drawn(command, window, pixels)
-      == if result is some(shape) { shape.final_screen(window, pixels) } else { pixels }
+    every data: [u32] {
+      drawn(command, window, pixels, data)
+        == if result is some(shape) { shape.final_screen(window, pixels, data) } else { pixels }
+    }
   }
 
   match command {
@@ -45,29 +59,49 @@ pub fn Shape.start(command: Command, window: Window) -> Shape? {
     :line(from, to, color) => :line(try Line.start(window, from, to, color))
     :triangle(a, b, c, color) => :triangle(try Triangle.start(window, a, b, c, color))
     :copy(source, to) => :blit(try Blit.start(window, source, to))
+    :image(source, area) => :stamp(try Stamp.start(window, Picture.image(source, area)))
   }
 }
 
+// Whether it draws from a source that data of this many words doesn't wholly hold.
+pub fn Shape.is_outside_data(self, data_size: Size) -> Bool {
+  self is :stamp(stamp) and not stamp.picture.is_within(data_size)
+}
+
 // Draws as much as the budget pays for, and returns whether it finished.
-pub fn Shape.draw(edit self, window: Window, edit pixels: [Color], edit budget: Budget) -> Bool {
+pub fn Shape.draw(
+  edit self,
+  window: Window,
+  edit pixels: [Color],
+  edit budget: Budget,
+  data: [u32],
+) -> Bool {
   proved require @fits(window) and pixels.size >= window.screen_size()
+  proved require not @is_outside_data(data.size)
   claim @fits(window) and budget.units <= old budget.units
   claim window.same_outside(old pixels, pixels)
-  claim @paint() == (old self).paint() and window.gains_only(@paint(), old pixels, pixels)
+  claim every color: Color {
+    @may_paint(color, data) == (old self).may_paint(color, data)
+      and if not @may_paint(color, data) and window.lacks(old pixels, color) {
+        window.lacks(pixels, color)
+      }
+  }
+
   claim @work_left(window) + (old budget.units - budget.units) <= (old self).work_left(window)
   claim changes_at_most(old budget.units - budget.units, old pixels, pixels)
   claim covers_steps(old budget.units - budget.units + (old self).prepaid())
   claim result or budget.units < command_cost
   claim (self, budget.units, result) == (old self).after(window, old budget.units)
-  claim @final_screen(window, pixels) == (old self).final_screen(window, old pixels)
-  claim if result { @final_screen(window, pixels) == pixels }
-  claim pixels == (old self).screen_at(self, window, old pixels)
+  claim @final_screen(window, pixels, data) == (old self).final_screen(window, old pixels, data)
+  claim if result { @final_screen(window, pixels, data) == pixels }
+  claim pixels == (old self).screen_at(self, window, old pixels, data)
 
   match edit self {
     :fill(fill) => fill.draw(window, edit pixels, edit budget)
     :line(line) => line.draw(window, edit pixels, edit budget)
     :triangle(triangle) => triangle.draw(window, edit pixels, edit budget)
     :blit(blit) => blit.draw(window, edit pixels, edit budget)
+    :stamp(stamp) => stamp.draw(window, edit pixels, edit budget, data)
   }
 }
 
@@ -78,16 +112,18 @@ pub spec fn Shape.fits(self, window: Window) -> Bool {
     :line(line) => line.fits(window)
     :triangle(triangle) => triangle.fits(window)
     :blit(blit) => blit.fits(window)
+    :stamp(stamp) => stamp.fits(window)
   }
 }
 
-// The color that it draws with. A copy has none.
-pub spec fn Shape.paint(self) -> Color? {
+// Whether it might draw with this color. A copy has none of its own.
+pub spec fn Shape.may_paint(self, color: Color, data: [u32]) -> Bool {
   match self {
-    :fill(fill) => fill.color
-    :line(line) => line.color
-    :triangle(triangle) => triangle.color
-    :blit(_) => none
+    :fill(fill) => color == fill.color
+    :line(line) => color == line.color
+    :triangle(triangle) => color == triangle.color
+    :blit(_) => false
+    :stamp(stamp) => stamp.picture.may_paint(color, data)
   }
 }
 
@@ -100,6 +136,7 @@ pub spec fn Shape.work_left(self, window: Window) -> Int {
     :line(line) => line.work_left()
     :triangle(triangle) => triangle.work_left(window)
     :blit(blit) => blit.work_left(window)
+    :stamp(stamp) => stamp.work_left(window)
   }
 }
 
@@ -110,11 +147,12 @@ pub spec fn Shape.prepaid(self) -> Int {
     :line(_) => 0
     :triangle(triangle) => triangle.prepaid()
     :blit(blit) => blit.prepaid()
+    :stamp(stamp) => stamp.prepaid()
   }
 }
 
 // Where drawing stops: what's left of the shape and of the budget, and whether it has finished. No
-// pixel comes into it.
+// pixel or word of data comes into it.
 pub spec fn Shape.after(self, window: Window, budget: Size) -> (Shape, Size, Bool) {
   claim result.1 <= budget
 
@@ -135,23 +173,33 @@ pub spec fn Shape.after(self, window: Window, budget: Size) -> (Shape, Size, Boo
       (next, rest, is_done) = blit.after(budget)
       (:blit(next), rest, is_done)
     }
+    :stamp(stamp) => {
+      (next, rest, is_done) = stamp.after(budget)
+      (:stamp(next), rest, is_done)
+    }
   }
 }
 
 // The whole screen as it will be once the shape has been drawn to its end.
-pub spec fn Shape.final_screen(self, window: Window, pixels: [Color]) -> [Color] {
+pub spec fn Shape.final_screen(self, window: Window, pixels: [Color], data: [u32]) -> [Color] {
   range_list(0, pixels.size).map(i => {
     (x, y) = window.position(i)
-    if window.owns(i) { @outcome(window, pixels, x, y) } else { pixels[i] }
+    if window.owns(i) { @outcome(window, pixels, data, x, y) } else { pixels[i] }
   })
 }
 
 // The whole screen as it will be once the shape has been drawn as far as a later state of it.
-pub spec fn Shape.screen_at(self, later: Shape, window: Window, pixels: [Color]) -> [Color] {
+pub spec fn Shape.screen_at(
+  self,
+  later: Shape,
+  window: Window,
+  pixels: [Color],
+  data: [u32],
+) -> [Color] {
   range_list(0, pixels.size).map(i => {
     (x, y) = window.position(i)
     is_settled = window.owns(i) and not later.is_pending(window, x, y)
-    if is_settled { @outcome(window, pixels, x, y) } else { pixels[i] }
+    if is_settled { @outcome(window, pixels, data, x, y) } else { pixels[i] }
   })
 }
 
@@ -161,21 +209,29 @@ spec fn Shape.is_pending(self, window: Window, x: Int, y: Int) -> Bool {
     :line(line) => line.is_pending(window, x, y)
     :triangle(triangle) => triangle.is_pending(x, y)
     :blit(blit) => blit.source_of(x, y) is not none
+    :stamp(stamp) => stamp.is_pending(x, y)
   }
 }
 
-spec fn Shape.outcome(self, window: Window, pixels: [Color], x: Int, y: Int) -> Color {
+spec fn Shape.outcome(self, window: Window, pixels: [Color], data: [u32], x: Int, y: Int) -> Color {
   match self {
     :fill(fill) => fill.outcome(window, pixels, x, y)
     :line(line) => line.outcome(window, pixels, x, y)
     :triangle(triangle) => triangle.outcome(window, pixels, x, y)
     :blit(blit) => blit.outcome(window, pixels, x, y)
+    :stamp(stamp) => stamp.outcome(window, pixels, data, x, y)
   }
 }
 
-pub proof fn shape_ignores_outside(shape: Shape, window: Window, a: [Color], b: [Color]) {
+pub proof fn shape_ignores_outside(
+  shape: Shape,
+  window: Window,
+  a: [Color],
+  b: [Color],
+  data: [u32],
+) {
   require shape.fits(window), window.same_inside(a, b)
-  claim window.same_inside(shape.final_screen(window, a), shape.final_screen(window, b))
+  claim window.same_inside(shape.final_screen(window, a, data), shape.final_screen(window, b, data))
 
   pixels_ignore_outside(window, a, b)
 }
@@ -186,9 +242,13 @@ pub proof fn pause_ignores_outside(
   window: Window,
   a: [Color],
   b: [Color],
+  data: [u32],
 ) {
   require shape.fits(window), window.same_inside(a, b)
-  claim window.same_inside(shape.screen_at(later, window, a), shape.screen_at(later, window, b))
+  claim window.same_inside(
+    shape.screen_at(later, window, a, data),
+    shape.screen_at(later, window, b, data),
+  )
 
   pixels_ignore_outside(window, a, b)
 }

@@ -1,6 +1,7 @@
 // A client's rectangle of the screen. This is the only module that indexes the screen's pixels.
 import ./budget { Budget }
 import ./commands { Color, Rect }
+import ./picture { Picture }
 import ./work { changes_at_most, only_a_run_changes }
 
 // A width, a height or a position on the screen.
@@ -167,6 +168,43 @@ internal inline fn Window.copy_run(
   pixels.copy_items(@offset(from_x, from_y), @offset(x, y), count)
 }
 
+// Pays for count pixels of row y, starting at column x, and draws the picture on them.
+internal inline fn Window.picture_run(
+  self,
+  edit pixels: [Color],
+  edit budget: Budget,
+  x: Extent,
+  y: Extent,
+  count: Extent,
+  picture: Picture,
+  data: [u32],
+) {
+  proved require @has_run(x, y, count) and pixels.size >= @screen_size()
+  proved require picture.has_run(x, y, count) and picture.is_within(data.size)
+  proved require picture.cost_of(count) <= budget.units
+  claim budget.units == old budget.units - picture.cost_of(count)
+  claim budget.units <= old budget.units - count
+  claim @same_outside(old pixels, pixels) and @gains_only_from(picture, data, old pixels, pixels)
+  claim changes_at_most(count, old pixels, pixels) by {
+    only_a_run_changes(@index(x, y), count, old pixels, pixels)
+  }
+
+  claim every row in 0..@height {
+    every column in 0..@width {
+      @pixel(pixels, column, row)
+        == if row == y and x <= column < x + count {
+          picture.color_at(data, column, row) else @pixel(old pixels, column, row)
+        } else {
+          @pixel(old pixels, column, row)
+        }
+    }
+  }
+
+  budget.spend(picture.cost_of(count))
+  start = @offset(x, y)
+  picture.paint(edit pixels[start..start + count], data, x, y)
+}
+
 fn Window.offset(self, x: Extent, y: Extent) -> Int {
   proved require @has_run(x, y, 0)
   claim 0 <= result and result + (@width - x) <= @screen_size()
@@ -206,6 +244,19 @@ pub spec fn Window.lacks(self, pixels: [Color], color: Color) -> Bool {
 pub spec fn Window.gains_only(self, paint: Color?, before: [Color], after: [Color]) -> Bool {
   every secret: Color {
     if paint != secret and @lacks(before, secret) { @lacks(after, secret) }
+  }
+}
+
+// The same, for a picture, which may have many colors.
+internal spec fn Window.gains_only_from(
+  self,
+  picture: Picture,
+  data: [u32],
+  before: [Color],
+  after: [Color],
+) -> Bool {
+  every secret: Color {
+    if not picture.may_paint(secret, data) and @lacks(before, secret) { @lacks(after, secret) }
   }
 }
 

@@ -1,5 +1,6 @@
-// The price of each step, in work units. A pixel of a row costs one unit, and the other prices keep
-// a unit's time roughly alike. A step is paid for before it's taken, and only once.
+// The price of each step, in work units. A pixel that's filled or copied costs one unit, and the
+// other prices keep a unit's time roughly alike. A step is paid for before it's taken, and only
+// once.
 import ./commands { Color }
 import ./edge { Edge }
 import ./shape { Shape, problem_with }
@@ -14,20 +15,24 @@ pub const row_cost = 16
 // One visible pixel of a line, which may be in a new row each time.
 pub const line_pixel_cost = 8
 
-// The most that this many rows can cost, if none is wider than width.
-pub spec fn cost_of_rows(rows: Int, width: Int) -> Int { rows * (row_cost + width) }
+// One visible pixel that's looked up by itself, as in an image whose width changes.
+pub const sampled_pixel_cost = 4
 
-// The most that any shape can cost in a window of this size, once it has been set up.
-pub spec fn max_shape_cost(width: Int, height: Int) -> Int {
-  max(cost_of_rows(height, width), width * line_pixel_cost)
+// The most that this many rows can cost, if the pixels of each cost no more than per_row.
+pub spec fn cost_of_rows(rows: Int, per_row: Int) -> Int { rows * (row_cost + per_row) }
+
+// The most that any shape can cost in a window of this size, once it has been set up, if a pixel of
+// one of its rows costs no more than pixel_cost.
+pub spec fn max_shape_cost(width: Int, height: Int, pixel_cost: Int) -> Int {
+  max(cost_of_rows(height, width * pixel_cost), width * line_pixel_cost)
 }
 
 // Whether this many units cover the steps that a call has really taken, even those that changed no
 // pixel. A claim can count calls but can't add up their arguments, so this leaves out the pixels of
-// rows. Window.fill_run and Window.copy_run pay for those themselves.
+// rows. Window.fill_run, Window.copy_run and Window.picture_run pay for those themselves.
 pub spec fn covers_steps(units: Int) -> Bool {
   commands = max(problem_with.calls.size, Shape.start.calls.size)
-  rows = Window.fill_run.calls.size + Window.copy_run.calls.size
+  rows = Window.fill_run.calls.size + Window.copy_run.calls.size + Window.picture_run.calls.size
 
   // An edge moves once for a pixel of a line, and two move for a row of a triangle.
   commands * command_cost + rows * row_cost + Window.set_pixel.calls.size * line_pixel_cost <= units

@@ -1,4 +1,4 @@
-import pausedraw { Color, Command, Job, Point, Rect, Report, Window, min_allowance }
+import pausedraw { Color, Command, Job, Point, Rect, Report, Source, Status, Window, min_allowance }
 import ./model
 
 pub const lowest = i32.min_value()
@@ -14,6 +14,10 @@ pub fn point(x: Int, y: Int) -> Point { Point { x: i32(x), y: i32(y) } }
 
 pub fn rect(x: Int, y: Int, width: Int, height: Int) -> Rect {
   Rect { x: i32(x), y: i32(y), width: i32(width), height: i32(height) }
+}
+
+pub fn source(start: Int, stride: Int, width: Int, height: Int) -> Source {
+  Source { start: i32(start), stride: i32(stride), width: i32(width), height: i32(height) }
 }
 
 // The corners and sides of the whole coordinate range, and a point in the window.
@@ -40,15 +44,47 @@ pub fn picture(width: Int, height: Int, commands: [Command]) -> List<Text> {
   pixels.chunks(width).map(row => row.map(c => if c == 0 { "." } else { "{c}" }).join(""))
 }
 
+// A window that's small enough to write out.
+pub const small = Rect { x: 6, y: 5, width: 4, height: 3 }
+
+// The small window's rows, with a dot for a pixel that's unchanged. No other pixel may have
+// changed.
+pub fn small_rows(pixels: [Color]) -> Text {
+  var before = new_screen(), rows = List<Text>()
+  for y in 0..Int(small.height) {
+    var cells = List<Text>()
+    for x in 0..Int(small.width) {
+      at = (small.y + y) * screen_width + small.x + x
+      cells.push(if pixels[at] == before[at] { "." } else { "{pixels[at]}" })
+      before[at] = pixels[at]
+    }
+
+    rows.push(cells.join(" "))
+  }
+
+  expect pixels == before
+  rows.join(" / ")
+}
+
+pub const untouched = ". . . . / . . . . / . . . ."
+
+// Runs one command straight through in the small window, and returns its rows, status and price.
+pub fn outcome(command: Command, data: [u32]) -> (Text, Status, Size) {
+  var job = new_job(small), pixels = new_screen()
+  report = job.run([command], edit pixels, unlimited, data)
+  (small_rows(pixels), report.status, report.spent)
+}
+
 // Makes one call, and checks the rules that hold for each.
 pub fn checked_run(
   edit job: Job,
   commands: [Command],
   edit pixels: List<Color>,
   allowance: Size,
+  data: [u32] = [],
 ) -> Report {
   before = copy pixels
-  report = job.run(commands, edit pixels, allowance)
+  report = job.run(commands, edit pixels, allowance, data)
   changed = List.filled_by(pixels.size, i => Int(pixels[i] != before[i])).sum()
   expect changed <= report.spent <= allowance
   if report.status is :paused and allowance >= min_allowance { expect report.spent > 0 }
@@ -57,13 +93,18 @@ pub fn checked_run(
 
 // Runs the commands straight through, and again with each of the allowances in turn and then the
 // minimum. Both runs have to match the model's pixels and its price.
-pub fn expect_model(commands: [Command], allowances: [Size] = [], window: Rect = area) {
-  (expected, completed) = model.draw(new_screen(), screen_width, window, commands)
+pub fn expect_model(
+  commands: [Command],
+  allowances: [Size] = [],
+  window: Rect = area,
+  data: [u32] = [],
+) {
+  (expected, completed) = model.draw(new_screen(), screen_width, window, commands, data)
 
   var job = new_job(window), pixels = new_screen()
-  straight = job.run(commands, edit pixels, unlimited)
+  straight = job.run(commands, edit pixels, unlimited, data)
   expect pixels == expected and job.completed == completed
-  expect straight.spent == model.price(window, commands)
+  expect straight.spent == model.price(window, commands, data)
   expect straight.status != :paused
     and (straight.status == :finished) == (completed == commands.size)
 
@@ -72,7 +113,7 @@ pub fn expect_model(commands: [Command], allowances: [Size] = [], window: Rect =
   var report = Report { status: :paused, spent: 0 }, spent = 0, calls = 0
   while report.status is :paused {
     allowance = if calls < allowances.size { allowances[calls] } else { min_allowance }
-    report = checked_run(edit job, commands, edit pixels, allowance)
+    report = checked_run(edit job, commands, edit pixels, allowance, data)
     spent += report.spent
     calls += 1
   }
@@ -82,8 +123,8 @@ pub fn expect_model(commands: [Command], allowances: [Size] = [], window: Rect =
 }
 
 // Tries a first pause after every possible amount of work.
-pub fn expect_model_at_every_pause(commands: [Command]) {
+pub fn expect_model_at_every_pause(commands: [Command], data: [u32] = []) {
   var job = new_job(), pixels = new_screen()
-  total = job.run(commands, edit pixels, unlimited).spent
-  for first in 0..=total { expect_model(commands, [first, unlimited]) }
+  total = job.run(commands, edit pixels, unlimited, data).spent
+  for first in 0..=total { expect_model(commands, [first, unlimited], data: data) }
 }

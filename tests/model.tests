@@ -1,6 +1,6 @@
 // The plain version. It follows README.md's words, asks of each pixel in turn what a command does
 // to it, and shares no code with the package.
-import pausedraw { Color, Command, Point, Rect }
+import pausedraw { Color, Command, Point, Rect, Source }
 
 // Returns the screen after the commands, and how many of them come before the first refused one.
 pub fn draw(
@@ -8,10 +8,11 @@ pub fn draw(
   screen_width: Int,
   window: Rect,
   commands: [Command],
+  data: [u32] = [],
 ) -> (List<Color>, Int) {
   var pixels = copy screen
   for index, command in commands {
-    if is_refused(command, window) { return (pixels, index) }
+    if is_refused(command, window, data) { return (pixels, index) }
     before = copy pixels
     for y in 0..Int(window.height) {
       for x in 0..Int(window.width) {
@@ -26,6 +27,9 @@ pub fn draw(
               pixels[at] = before[(window.y + from_y) * screen_width + window.x + from_x]
             }
           }
+          :image(source, area) => if element_under(source, area, x, y) is some(n) {
+            pixels[at] = data[n]
+          }
         }
       }
     }
@@ -35,11 +39,11 @@ pub fn draw(
 }
 
 // The units that the commands cost, up to and including the first refused one.
-pub fn price(window: Rect, commands: [Command]) -> Int {
+pub fn price(window: Rect, commands: [Command], data: [u32] = []) -> Int {
   var units = 0
   for command in commands {
     units += 64
-    if is_refused(command, window) { break }
+    if is_refused(command, window, data) { break }
     for y in 0..Int(window.height) { units += row_price(command, window.width, y) }
   }
 
@@ -51,6 +55,10 @@ fn row_price(command: Command, width: Int, y: Int) -> Int {
   for x in 0..width { pixels += Int(covers(command, x, y)) }
   match command {
     :fill(_, _) | :copy(_, _) => if pixels > 0 { 16 + pixels } else { 0 }
+    :image(source, area) => {
+      per_pixel = if source.width == area.width { 1 } else { 4 }
+      if pixels > 0 { 16 + per_pixel * pixels } else { 0 }
+    }
     :line(_, _, _) => 8 * pixels
     :triangle(a, b, c, _) => {
       corners = [a, b, c]
@@ -67,10 +75,11 @@ fn covers(command: Command, x: Int, y: Int) -> Bool {
     :line(from, to, _) => line_covers(from, to, x, y)
     :triangle(a, b, c, _) => triangle_covers(a, b, c, x, y)
     :copy(source, to) => rect_covers(source, x - to.x + source.x, y - to.y + source.y)
+    :image(source, area) => element_under(source, area, x, y) is not none
   }
 }
 
-fn is_refused(command: Command, window: Rect) -> Bool {
+fn is_refused(command: Command, window: Rect, data: [u32]) -> Bool {
   match command {
     :fill(area, _) => area.width < 0 or area.height < 0
     :line(_, _, _) | :triangle(_, _, _, _) => false
@@ -80,7 +89,30 @@ fn is_refused(command: Command, window: Rect) -> Bool {
       (last_x, last_y) = (Int(source.x) + source.width - 1, Int(source.y) + source.height - 1)
       not rect_covers(inside, source.x, source.y) or not rect_covers(inside, last_x, last_y)
     }
+    :image(source, area) => is_picture_refused(source, area, data.size)
   }
+}
+
+fn is_picture_refused(source: Source, area: Rect, elements: Int) -> Bool {
+  sizes = [source.width, source.height, area.width, area.height]
+  if sizes.any(size => size < 0) { return true }
+  if sizes.has(0) { return false }
+
+  // A source may be too large to visit, but its first and last elements are at its corners.
+  [0, source.height - 1].any(row => {
+    [0, source.width - 1].any(column => not (0 <= element(source, column, row) < elements))
+  })
+}
+
+fn element(source: Source, column: i128, row: i128) -> i128 {
+  source.start + row * source.stride + column
+}
+
+fn element_under(source: Source, area: Rect, x: Int, y: Int) -> Int? {
+  if source.width == 0 or source.height == 0 or not rect_covers(area, x, y) { return none }
+  column = (2 * i128(x - area.x) + 1) * source.width / (2 * i128(area.width))
+  row = (2 * i128(y - area.y) + 1) * source.height / (2 * i128(area.height))
+  Int(element(source, column, row))
 }
 
 fn rect_covers(area: Rect, x: Int, y: Int) -> Bool {

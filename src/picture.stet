@@ -1,0 +1,86 @@
+// What an image shows, and where. This is the only module that indexes the client's data.
+import ./commands { Color, Problem, Rect, Source }
+import ./meaning { image_color, source_is_within }
+import ./window { Extent }
+import ./work { sampled_pixel_cost }
+
+// A source that's stretched over an area of the window. None of its numbers are clipped.
+pub data Picture { source: Source, area: Rect }
+
+pub fn Picture.image(source: Source, area: Rect) -> Picture { Picture { source, area } }
+
+// Returns why it can't be drawn from data of this many words, if it can't.
+pub fn Picture.problem(self, data_size: Size) -> Problem? {
+  if @source.width < 0 or @source.height < 0 or @area.has_negative_size() { return :negative_size }
+  if @is_within(data_size) { none } else { :outside_data }
+}
+
+pub fn Picture.is_empty(self) -> Bool {
+  @source.width <= 0 or @source.height <= 0 or @area.is_empty()
+}
+
+// Whether data of this many words holds the whole source, even what isn't shown. An empty picture
+// needs none.
+pub fn Picture.is_within(self, data_size: Size) -> Bool {
+  claim result == (@is_empty() or source_is_within(@source, data_size))
+
+  if @is_empty() { return true }
+
+  // The stride may be negative, so either the first row or the last may come first in the data.
+  (first_row, last_row) = (row_start(@source, 0), row_start(@source, Int(@source.height) - 1))
+  min(first_row, last_row) >= 0 and max(first_row, last_row) + @source.width <= data_size
+}
+
+// Whether each of its rows is just a run of the data's words. Other pixels cost more.
+fn Picture.is_direct(self) -> Bool { @source.width == @area.width }
+
+pub fn Picture.cost_of(self, count: Extent) -> Size {
+  if @is_direct() { count } else { count * sampled_pixel_cost }
+}
+
+// How many of its pixels these units pay for.
+pub fn Picture.pixels_for(self, units: Size) -> Size {
+  if @is_direct() { units } else { units / sampled_pixel_cost }
+}
+
+// Draws on a run of the window's pixels, which starts at (x, y).
+pub inline fn Picture.paint(self, edit run: [Color], data: [u32], x: Int, y: Int) {
+  proved require @has_run(x, y, run.size) and @is_within(data.size)
+  claim every k in 0..run.size { run[k] == (@color_at(data, x + k, y) else (old run)[k]) }
+
+  row = under_center(y - @area.y, @source.height, @area.height)
+  for k in 0..run.size {
+    column = under_center(x + k - @area.x, @source.width, @area.width)
+    run[k] = data[row_start(@source, row) + column]
+  }
+}
+
+fn row_start(source: Source, row: Int) -> Int {
+  proved require 0 <= row < source.height
+
+  source.start + row * source.stride
+}
+
+// Which of the source's columns is under the center of one of the area's, and likewise for rows.
+fn under_center(index: Int, source_size: i32, area_size: i32) -> Int {
+  proved require 0 <= index < area_size and source_size > 0
+  claim 0 <= result < source_size
+
+  (2 * index + 1) * source_size / (2 * Int(area_size))
+}
+
+// Whether it covers (x, y), and count pixels from there on.
+pub spec fn Picture.has_run(self, x: Int, y: Int, count: Int) -> Bool {
+  not @is_empty()
+    and @area.x <= x < @area.right()
+    and x + count <= @area.right()
+    and @area.y <= y < @area.bottom()
+}
+
+// The color that it gives a pixel of the window, or none if it leaves that pixel alone.
+pub spec fn Picture.color_at(self, data: [u32], x: Int, y: Int) -> Color? {
+  image_color(@source, @area, data, x, y)
+}
+
+// Whether it might draw with this color.
+pub spec fn Picture.may_paint(self, color: Color, data: [u32]) -> Bool { data.has(color) }
