@@ -28,6 +28,10 @@ pub type Command =
   // Stretches the source over the rectangle. An element is a word of the data, which is its color.
   | image(Source, Rect)
 
+  // Like an image, but an element is a bit, counted from each word's least significant. A 1 draws
+  // the first color. A 0 draws the background, or leaves the pixel alone if there's none.
+  | stencil(Source, Rect, Color, Color?)
+
 // Why a command was refused.
 pub type Problem = negative_size | source_outside | outside_data
 
@@ -59,5 +63,6 @@ pub spec fn Command.may_paint(self, color: Color, data: [u32]) -> Bool {
     :fill(_, paint) | :line(_, _, paint) | :triangle(_, _, _, paint) => color == paint
     :copy(_, _) => false
     :image(_, _) => data.has(color)
+    :stencil(_, _, paint, background) => color == paint or background == color
   }
 }

@@ -45,6 +45,9 @@ pub spec fn color_after(
       window.pixel(pixels, from_x, from_y)
     }
     :image(source, area) => image_color(source, area, data, x, y) else before
+    :stencil(source, area, color, background) => {
+      stencil_color(source, area, color, background, data, x, y) else before
+    }
   }
 }
 
@@ -63,6 +66,7 @@ pub spec fn refusal(command: Command, width: Int, height: Int, data_size: Int) -
       if reads_inside { none } else { :source_outside }
     }
     :image(source, area) => picture_refusal(source, area, data_size)
+    :stencil(source, area, _, _) => picture_refusal(source, area, 32 * data_size)
   }
 }
 
@@ -117,6 +121,21 @@ pub spec fn stretched(index: Int, source_size: Int, area_size: Int) -> Int {
 // The color that an image gives this pixel, or none if it leaves the pixel alone.
 pub spec fn image_color(source: Source, area: Rect, data: [u32], x: Int, y: Int) -> Color? {
   data.get(try element_under(source, area, x, y))
+}
+
+// The same for a stencil.
+pub spec fn stencil_color(
+  source: Source,
+  area: Rect,
+  color: Color,
+  background: Color?,
+  data: [u32],
+  x: Int,
+  y: Int,
+) -> Color? {
+  n = try element_under(source, area, x, y)
+  word = try data.get(n.floor_div(32))
+  if ((word >> n.floor_mod(32)) & 1) == 1 { color } else { background }
 }
 
 pub spec fn line_covers(from: Point, to: Point, x: Int, y: Int) -> Bool {

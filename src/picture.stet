@@ -1,13 +1,25 @@
-// What an image shows, and where. This is the only module that indexes the client's data.
+// What an image or a stencil shows, and where. This is the only module that indexes the client's
+// data.
 import ./commands { Color, Problem, Rect, Source }
-import ./meaning { image_color, source_is_within }
+import ./meaning { image_color, source_is_within, stencil_color }
 import ./window { Extent }
 import ./work { sampled_pixel_cost }
 
-// A source that's stretched over an area of the window. None of its numbers are clipped.
-pub data Picture { source: Source, area: Rect }
+const word_bits = 32
 
-pub fn Picture.image(source: Source, area: Rect) -> Picture { Picture { source, area } }
+// What a source's elements are: words that are colors, or bits that pick a color or a background.
+pub type Ink = words | bits(Color, Color?)
+
+// A source that's stretched over an area of the window. None of its numbers are clipped.
+pub data Picture { source: Source, area: Rect, ink: Ink }
+
+pub fn Picture.image(source: Source, area: Rect) -> Picture {
+  Picture { source, area, ink: :words }
+}
+
+pub fn Picture.stencil(source: Source, area: Rect, color: Color, background: Color?) -> Picture {
+  Picture { source, area, ink: :bits(color, background) }
+}
 
 // Returns why it can't be drawn from data of this many words, if it can't.
 pub fn Picture.problem(self, data_size: Size) -> Problem? {
@@ -22,17 +34,25 @@ pub fn Picture.is_empty(self) -> Bool {
 // Whether data of this many words holds the whole source, even what isn't shown. An empty picture
 // needs none.
 pub fn Picture.is_within(self, data_size: Size) -> Bool {
-  claim result == (@is_empty() or source_is_within(@source, data_size))
+  claim result == (@is_empty() or source_is_within(@source, @elements_in(data_size)))
 
   if @is_empty() { return true }
 
   // The stride may be negative, so either the first row or the last may come first in the data.
   (first_row, last_row) = (row_start(@source, 0), row_start(@source, Int(@source.height) - 1))
-  min(first_row, last_row) >= 0 and max(first_row, last_row) + @source.width <= data_size
+  min(first_row, last_row) >= 0
+    and max(first_row, last_row) + @source.width <= @elements_in(data_size)
+}
+
+fn Picture.elements_in(self, data_size: Size) -> Int {
+  match @ink {
+    :words => data_size
+    :bits(_, _) => data_size * word_bits
+  }
 }
 
 // Whether each of its rows is just a run of the data's words. Other pixels cost more.
-fn Picture.is_direct(self) -> Bool { @source.width == @area.width }
+fn Picture.is_direct(self) -> Bool { @ink is :words and @source.width == @area.width }
 
 pub fn Picture.cost_of(self, count: Extent) -> Size {
   if @is_direct() { count } else { count * sampled_pixel_cost }
@@ -51,8 +71,31 @@ pub inline fn Picture.paint(self, edit run: [Color], data: [u32], x: Int, y: Int
   row = under_center(y - @area.y, @source.height, @area.height)
   for k in 0..run.size {
     column = under_center(x + k - @area.x, @source.width, @area.width)
-    run[k] = data[row_start(@source, row) + column]
+    run[k] = match @ink {
+      :words => word_at(@source, data, column, row)
+      :bits(color, background) => if bit_at(@source, data, column, row) {
+        color
+      } else {
+        background else run[k]
+      }
+    }
   }
+}
+
+// Only these functions read the data, and they can only be asked for the source's own elements.
+inline fn word_at(source: Source, data: [u32], column: Int, row: Int) -> u32 {
+  proved require 0 <= column < source.width and 0 <= row < source.height
+  proved require source_is_within(source, data.size)
+
+  data[row_start(source, row) + column]
+}
+
+inline fn bit_at(source: Source, data: [u32], column: Int, row: Int) -> Bool {
+  proved require 0 <= column < source.width and 0 <= row < source.height
+  proved require source_is_within(source, data.size * word_bits)
+
+  bit = row_start(source, row) + column
+  ((data[bit / word_bits] >> (bit % word_bits)) & 1) == 1
 }
 
 fn row_start(source: Source, row: Int) -> Int {
@@ -79,8 +122,16 @@ pub spec fn Picture.has_run(self, x: Int, y: Int, count: Int) -> Bool {
 
 // The color that it gives a pixel of the window, or none if it leaves that pixel alone.
 pub spec fn Picture.color_at(self, data: [u32], x: Int, y: Int) -> Color? {
-  image_color(@source, @area, data, x, y)
+  match @ink {
+    :words => image_color(@source, @area, data, x, y)
+    :bits(color, background) => stencil_color(@source, @area, color, background, data, x, y)
+  }
 }
 
 // Whether it might draw with this color.
-pub spec fn Picture.may_paint(self, color: Color, data: [u32]) -> Bool { data.has(color) }
+pub spec fn Picture.may_paint(self, color: Color, data: [u32]) -> Bool {
+  match @ink {
+    :words => data.has(color)
+    :bits(paint, background) => color == paint or background == color
+  }
+}

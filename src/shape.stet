@@ -26,6 +26,8 @@ pub fn problem_with(command: Command, window: Window, data_size: Size) -> Proble
       :source_outside
     }
     :image(source, area) => Picture.image(source, area).problem(data_size)
+    :stencil(source, area, color, background) =>
+      Picture.stencil(source, area, color, background).problem(data_size)
   }
 }
 
@@ -60,6 +62,8 @@ pub fn Shape.start(command: Command, window: Window) -> Shape? {
     :triangle(a, b, c, color) => :triangle(try Triangle.start(window, a, b, c, color))
     :copy(source, to) => :blit(try Blit.start(window, source, to))
     :image(source, area) => :stamp(try Stamp.start(window, Picture.image(source, area)))
+    :stencil(source, area, color, background) =>
+      :stamp(try Stamp.start(window, Picture.stencil(source, area, color, background)))
   }
 }
 

@@ -15,7 +15,7 @@ pub const row_cost = 16
 // One visible pixel of a line, which may be in a new row each time.
 pub const line_pixel_cost = 8
 
-// One visible pixel that's looked up by itself, as in an image whose width changes.
+// One visible pixel that's looked up by itself, in a stencil or an image whose width changes.
 pub const sampled_pixel_cost = 4
 
 // The most that this many rows can cost, if the pixels of each cost no more than per_row.

@@ -30,6 +30,11 @@ pub fn draw(
           :image(source, area) => if element_under(source, area, x, y) is some(n) {
             pixels[at] = data[n]
           }
+          :stencil(source, area, color, background) => if element_under(source, area, x, y)
+              is some(n) {
+            is_set = Int(data[n / 32]) / 2.pow(n % 32) % 2 == 1
+            pixels[at] = if is_set { color } else { background else before[at] }
+          }
         }
       }
     }
@@ -59,6 +64,7 @@ fn row_price(command: Command, width: Int, y: Int) -> Int {
       per_pixel = if source.width == area.width { 1 } else { 4 }
       if pixels > 0 { 16 + per_pixel * pixels } else { 0 }
     }
+    :stencil(_, _, _, _) => if pixels > 0 { 16 + 4 * pixels } else { 0 }
     :line(_, _, _) => 8 * pixels
     :triangle(a, b, c, _) => {
       corners = [a, b, c]
@@ -75,7 +81,8 @@ fn covers(command: Command, x: Int, y: Int) -> Bool {
     :line(from, to, _) => line_covers(from, to, x, y)
     :triangle(a, b, c, _) => triangle_covers(a, b, c, x, y)
     :copy(source, to) => rect_covers(source, x - to.x + source.x, y - to.y + source.y)
-    :image(source, area) => element_under(source, area, x, y) is not none
+    :image(source, area) | :stencil(source, area, _, _) =>
+      element_under(source, area, x, y) is not none
   }
 }
 
@@ -90,6 +97,7 @@ fn is_refused(command: Command, window: Rect, data: [u32]) -> Bool {
       not rect_covers(inside, source.x, source.y) or not rect_covers(inside, last_x, last_y)
     }
     :image(source, area) => is_picture_refused(source, area, data.size)
+    :stencil(source, area, _, _) => is_picture_refused(source, area, 32 * data.size)
   }
 }
 
