@@ -59,8 +59,12 @@ test "a job stops at a refused command, and stays there" {
   expect job.run(commands, edit pixels, command_cost - 1) == Report { status: :paused, spent: 0 }
 }
 
-test "any commands and any pauses match the model" (commands: List<Command>, allowances: List<u8>) {
-  expect_model(commands, allowances.map(n => Size(n)))
+test "any commands, data and pauses match the model" (
+  commands: List<Command>,
+  allowances: List<u8>,
+  data: List<u32>,
+) {
+  expect_model(commands, allowances.map(n => Size(n)), data: data)
 }
 
 test "a finished job carries on with commands that are added" {

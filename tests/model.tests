@@ -75,7 +75,7 @@ fn row_price(command: Command, width: Int, y: Int) -> Int {
   }
 }
 
-fn covers(command: Command, x: Int, y: Int) -> Bool {
+pub fn covers(command: Command, x: Int, y: Int) -> Bool {
   match command {
     :fill(area, _) => rect_covers(area, x, y)
     :line(from, to, _) => line_covers(from, to, x, y)
@@ -86,7 +86,7 @@ fn covers(command: Command, x: Int, y: Int) -> Bool {
   }
 }
 
-fn is_refused(command: Command, window: Rect, data: [u32]) -> Bool {
+pub fn is_refused(command: Command, window: Rect, data: [u32]) -> Bool {
   match command {
     :fill(area, _) => area.width < 0 or area.height < 0
     :line(_, _, _) | :triangle(_, _, _, _) => false

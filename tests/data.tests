@@ -1,0 +1,130 @@
+// Data that the client rewrites, grows or shrinks between calls.
+import pausedraw { Color, Command, Report, Status, command_cost }
+import ./helpers {
+  checked_run, new_job, new_screen, rect, screen_width, small, small_rows, source, unlimited,
+  untouched,
+}
+import ./model
+
+type Side = Int where 1 <= it <= 4
+type Offset = Int where -2 <= it <= 2
+
+// A picture whose source is in the first 19 words, so only some turns' data is too short for it.
+data Sample {
+  is_stencil: Bool,
+  background: Color?,
+  start: Side,
+  stride: Offset,
+  size: (Side, Side),
+  at: (Offset, Offset),
+  to: (Side, Side),
+}
+
+fn Sample.command(self) -> Command {
+  (start, scale) = (@start + 5, if @is_stencil { 31 } else { 1 })
+  from = source(start * scale, @stride * scale, @size.0, @size.1)
+  area = rect(@at.0, @at.1, @to.0, @to.1)
+  if @is_stencil { :stencil(from, area, 7, @background) } else { :image(from, area) }
+}
+
+type DataSize = Int where 0 <= it <= 30
+data Turn { allowance: u8, data_size: DataSize, seed: u32 }
+
+fn Turn.data(self) -> List<u32> {
+  List.filled_by(@data_size, i => u32.wrap((Int(@seed) + i) * 0x3779b1))
+}
+
+// What a job pays for at once. A pixel is an index in the screen.
+type Step = check | row | pixel(Int)
+
+fn steps_of(command: Command) -> List<(Step, Int)> {
+  price = if command is :image(from, area) and from.width == area.width { 1 } else { 4 }
+  var steps: List<(Step, Int)> = [(:check, 64)]
+  for y in 0..Int(small.height) {
+    columns = [0, 1, 2, 3].filter(x => model.covers(command, x, y))
+    if not columns.is_empty() { steps.push((:row, 16)) }
+    for x in columns {
+      steps.push((:pixel((small.y + y) * screen_width + small.x + x), price))
+    }
+  }
+
+  steps
+}
+
+// A job that takes one step at a time.
+type PlainJob { pixels: List<Color>, completed: Int = 0, steps_taken: Int = 0 }
+
+fn PlainJob.run(edit self, commands: [Command], allowance: Size, data: [u32]) -> Report {
+  var spent = 0
+  for command in commands[@completed..] {
+    is_refused = model.is_refused(command, small, data)
+    if is_refused and @steps_taken > 0 { return Report { status: :refused(:outside_data), spent } }
+
+    finished = model.draw(@pixels, screen_width, small, [command], data).0
+    for (step, price) in steps_of(command)[@steps_taken..] {
+      if spent + price > allowance { return Report { status: :paused, spent } }
+      spent += price
+      if is_refused { return Report { status: :refused(:outside_data), spent } }
+      if step is :pixel(at) { @pixels[at] = finished[at] }
+      @steps_taken += 1
+    }
+
+    @completed += 1
+    @steps_taken = 0
+  }
+
+  Report { status: :finished, spent }
+}
+
+test "however the data changes, each call matches a job that takes one step at a time" (
+  samples: List<Sample>,
+  turns: List<Turn>,
+) {
+  commands = samples.map(sample => sample.command())
+  var job = new_job(small), pixels = new_screen(), plain = PlainJob { pixels: new_screen() }
+  for turn in turns {
+    report = checked_run(edit job, commands, edit pixels, turn.allowance, turn.data())
+    expect report == plain.run(commands, turn.allowance, turn.data())
+    expect pixels == plain.pixels and job.completed == plain.completed
+  }
+}
+
+const words: [u32] = [10, 11, 12, 13, 14, 15, 16, 17]
+const stalled = Report { status: :refused(:outside_data), spent: 0 }
+
+test "a half-drawn image still needs the rows that it has drawn, and those that are hidden" {
+  var job = new_job(small), pixels = new_screen()
+  commands = [Command.image(source(4, -4, 4, 2), rect(0, each(0, -1), 4, 2))]
+  expect job.run(commands, edit pixels, each(64, 83), words).status == :paused
+  expect job.run(commands, edit pixels, unlimited, words[..7]) == stalled
+}
+
+test "an image that has been drawn, or has nothing to show, needs no more data" {
+  var job = new_job(small), pixels = new_screen()
+  commands: List<Command> = [
+    :image(source(0, 0, 1, 1), rect(0, 0, 1, 1)),
+    :image(source(0, 4, 4, 2), rect(9, 9, 4, 2)),
+    :fill(rect(1, 0, 1, 1), 1),
+  ]
+
+  expect job.run(commands, edit pixels, 81 + 64 + each(0, 64), words).status == :paused
+  expect job.run(commands, edit pixels, unlimited).status == :finished
+  expect small_rows(pixels) == "10 1 . . / . . . . / . . . ."
+}
+
+test "an image that was refused before it started is drawn once the data has grown" {
+  var job = new_job(small), pixels = new_screen()
+  commands = [Command.image(source(4, 0, 4, 1), rect(0, 0, 4, 1))]
+  expect job.run(commands, edit pixels, unlimited, words[..7]) == Report { ..stalled, spent: 64 }
+  expect job.run(commands, edit pixels, unlimited, words) == Report { status: :finished, spent: 84 }
+  expect small_rows(pixels) == "14 15 16 17 / . . . . / . . . ."
+}
+
+test "an empty list finishes a half-drawn image, but only with its data" {
+  var job = new_job(small), pixels = new_screen()
+  commands = [Command.image(source(4, 0, 4, 1), rect(0, 0, 4, 1))]
+  expect job.run(commands, edit pixels, command_cost, words).status == :paused
+  expect job.run([], edit pixels, unlimited) == stalled and small_rows(pixels) == untouched
+  expect job.run([], edit pixels, unlimited, words).status == :finished
+  expect small_rows(pixels) == "14 15 16 17 / . . . . / . . . ."
+}
