@@ -137,7 +137,7 @@ pub fn Job.run(
   Report { status, spent: allowance - budget.units }
 }
 
-fn Job.advance(
+inline fn Job.advance(
   edit self,
   commands: [Command],
   edit pixels: [Color],

@@ -1,6 +1,6 @@
 // Makes calls on hostile lists, for test/instructions.py to count their instructions. It prints a
 // line for each call, with the units that it spent and the list's name.
-import pausedraw { Color, Command, Extent, Job, Point, Rect, Window }
+import pausedraw { Color, Command, Extent, Job, Point, Rect, Source, Window }
 
 const lowest = i32.min_value()
 const highest = i32.max_value()
@@ -9,6 +9,7 @@ const list_size = 20_000
 // The small ones leave no room to hide work in, and the large one moves well along the list.
 const allowances: [Size] = [0, 1, 8, 16, 63, 64, 65, 80, 81, 200, 1000, 10_000, 300_000]
 const rounds = 5
+const data_size = 1_000_000
 
 fn point(x: Int, y: Int) -> Point { Point { x: i32(x), y: i32(y) } }
 
@@ -16,9 +17,16 @@ fn rect(x: Int, y: Int, width: Int, height: Int) -> Rect {
   Rect { x: i32(x), y: i32(y), width: i32(width), height: i32(height) }
 }
 
+fn source(start: Int, stride: Int, width: Int, height: Int) -> Source {
+  Source { start: i32(start), stride: i32(stride), width: i32(width), height: i32(height) }
+}
+
 // Each is repeated to make a list.
 fn hostile_commands(width: Extent, height: Extent) -> List<(Text, Command)> {
   (far, corner) = (point(lowest, lowest), point(highest, highest))
+  (whole, huge) =
+    (rect(0, 0, width, height), rect(-1_000_000_000, -1_000_000_000, highest, highest))
+  (photo, vast) = (source(0, width, width, height), source(0, 0, data_size, highest))
   [
     ("huge fills", :fill(rect(-1000, -1000, highest, highest), 1)),
     ("fills in the blank color", :fill(rect(0, 0, width, height), 0)),
@@ -40,6 +48,18 @@ fn hostile_commands(width: Extent, height: Extent) -> List<(Text, Command)> {
     ("triangles with empty rows", :triangle(far, point(lowest, 1), point(1, highest), 1)),
     ("triangles of two rows", :triangle(far, point(1, 1), point(lowest, 2), 1)),
     ("hidden triangles", :triangle(far, point(highest, lowest), point(0, 0), 1)),
+    ("full images", :image(photo, whole)),
+    ("thin images", :image(source(data_size - 1, -3, 1, height), rect(1, 0, 1, height))),
+    ("huge images", :image(source(0, 3, 3, 3), huge)),
+    ("shrunk images", :image(vast, whole)),
+    ("thin shrunk images", :image(vast, rect(1, 0, 1, highest))),
+    ("hidden images", :image(vast, rect(lowest, lowest, highest, highest))),
+    ("refused images", :image(source(0, 1, 1, highest), whole)),
+    ("full stencils", :stencil(photo, whole, 1, none)),
+    ("huge stencils", :stencil(source(30, 3, 3, 3), huge, 1, 2)),
+    ("shrunk stencils", :stencil(source(0, 0, 32 * data_size, highest), whole, 1, 2)),
+    ("thin stencils", :stencil(vast, rect(1, 0, 1, highest), 1, none)),
+    ("empty stencils", :stencil(source(0, 0, 0, highest), whole, 1, none)),
   ]
 }
 
@@ -49,18 +69,22 @@ simd fn counted_call(
   commands: [Command],
   edit pixels: [Color],
   allowance: Size,
+  data: [u32],
 ) -> Size {
-  job.run(commands, edit pixels, allowance).spent
+  job.run(commands, edit pixels, allowance, data).spent
 }
 
 fn call_on_screen(width: Extent, height: Extent) {
   window = Window.new(width, height, rect(0, 0, width, height))
+  noise = List.filled_by(data_size, i => u32.wrap(i * 0x9e3779b1))
   for (name, command) in hostile_commands(width, height) {
     commands = List.filled(list_size, command)
     var job = Job.new(window), pixels = List.filled(window.screen_size(), Color(0))
-    for _ in 0..rounds {
+    for round in 0..rounds {
+      // In one round the data has shrunk, which stalls any picture that's half-drawn.
+      data = if round == 2 { noise[..0] } else { noise[..] }
       for allowance in allowances {
-        spent = counted_call(edit job, commands, edit pixels, allowance)
+        spent = counted_call(edit job, commands, edit pixels, allowance, data)
         Console.print("{spent} {name}, {width} x {height}")
       }
     }

@@ -1,6 +1,6 @@
 // Times each kind of command on a small screen and a large one, straight through and in short
 // calls.
-import pausedraw { Color, Command, Extent, Job, Point, Rect, Window, min_allowance }
+import pausedraw { Color, Command, Extent, Job, Point, Rect, Source, Window, min_allowance }
 import random
 
 const lowest = i32.min_value()
@@ -14,10 +14,15 @@ fn rect(x: Int, y: Int, columns: Int, rows: Int) -> Rect {
   Rect { x: i32(x), y: i32(y), width: i32(columns), height: i32(rows) }
 }
 
+fn source(start: Int, stride: Int, columns: Int, rows: Int) -> Source {
+  Source { start: i32(start), stride: i32(stride), width: i32(columns), height: i32(rows) }
+}
+
 fn workloads(width: Extent, height: Extent) -> List<(Text, List<Command>)> {
   var rng = random.new(1)
   spots = List.filled_by(20_000, _ => point(rng.below(width - 32), rng.below(height - 32)))
   few = spots[..500]
+  (whole, photo) = (rect(0, 0, width, height), source(0, width, width, height))
   [
     ("full fills", List.filled(4, Command.fill(rect(0, 0, highest, highest), 1))),
     ("small fills", spots.map(p => Command.fill(rect(p.x, p.y, 1 + p.y % 32, 16), 2))),
@@ -41,6 +46,18 @@ fn workloads(width: Extent, height: Extent) -> List<(Text, List<Command>)> {
       "setup only",
       spots.map(p => Command.triangle(point(lowest, lowest), point(1, 1), point(-1 - p.x, 2), 8)),
     ),
+    ("full images", List.filled(4, Command.image(photo, whole))),
+    (
+      "thin images",
+      few.map(p => Command.image(source(p.y, width, 1, height), rect(p.x, 0, 1, height))),
+    ),
+    ("enlarged images", [Command.image(source(0, width, width / 3, height / 3), whole)]),
+    ("shrunk images", few.map(p => Command.image(photo, rect(p.x, p.y, 32, 32)))),
+    ("full stencils", [Command.stencil(photo, whole, 9, none)]),
+    (
+      "letters",
+      spots.map(p => Command.stencil(source(p.x * 128, 8, 8, 16), rect(p.x, p.y, 8, 16), 9, 1)),
+    ),
   ]
 }
 
@@ -50,13 +67,14 @@ fn time_per_unit(
   commands: [Command],
   edit pixels: [Color],
   allowance: Size,
+  data: [u32],
 ) -> F64 {
   var best = F64.infinity()
   for _ in 0..rounds {
     var job = Job.new(window), spent = 0
     start = Clock.monotonic()
     loop {
-      report = job.run(commands, edit pixels, allowance)
+      report = job.run(commands, edit pixels, allowance, data)
       spent += report.spent
       if report.status is not :paused { break }
     }
@@ -69,12 +87,14 @@ fn time_per_unit(
 
 fn time_screen(width: Extent, height: Extent) {
   window = Window.new(width, height, rect(0, 0, width, height))
-  var pixels = List.filled(window.screen_size(), u32(0))
+  var pixels = List.filled(window.screen_size(), u32(0)), rng = random.new(2)
+  noise = List.filled_by(window.screen_size(), _ => u32(rng.below(1 << 32)))
   Console.print("{"{width} x {height}".pad_end(16)}unlimited    10000  minimum")
   for (name, commands) in workloads(width, height) {
     allowances: List<Size> = [unlimited, 10_000, min_allowance]
-    times =
-      allowances.map(n => time_per_unit(window, commands, edit pixels, n).to_fixed(3).pad_start(9))
+    times = allowances.map(
+      n => time_per_unit(window, commands, edit pixels, n, noise).to_fixed(3).pad_start(9)
+    )
     Console.print("{name.pad_end(16)}{times.join("")}")
   }
 }

@@ -2,10 +2,9 @@
 // data.
 import ./commands { Color, Problem, Rect, Source }
 import ./meaning { image_color, source_is_within, stencil_color }
+import ./scale { Scan, under_center }
 import ./window { Extent }
 import ./work { sampled_pixel_cost }
-
-const word_bits = 32
 
 // What a source's elements are: words that are colors, or bits that pick a color or a background.
 pub type Ink = words | bits(Color, Color?)
@@ -47,7 +46,7 @@ pub fn Picture.is_within(self, data_size: Size) -> Bool {
 fn Picture.elements_in(self, data_size: Size) -> Int {
   match @ink {
     :words => data_size
-    :bits(_, _) => data_size * word_bits
+    :bits(_, _) => data_size * 32
   }
 }
 
@@ -69,20 +68,36 @@ pub inline fn Picture.paint(self, edit run: [Color], data: [u32], x: Int, y: Int
   claim every k in 0..run.size { run[k] == (@color_at(data, x + k, y) else (old run)[k]) }
 
   row = under_center(y - @area.y, @source.height, @area.height)
-  for k in 0..run.size {
-    column = under_center(x + k - @area.x, @source.width, @area.width)
-    run[k] = match @ink {
-      :words => word_at(@source, data, column, row)
-      :bits(color, background) => if bit_at(@source, data, column, row) {
-        color
-      } else {
-        background else run[k]
-      }
+  first = x - @area.x
+  if @is_direct() {
+    run.copy_from(words_at(@source, data, first, row, run.size))
+    return
+  }
+
+  var scan = Scan.new(first, @source.width, @area.width)
+  match @ink {
+    :words => for k in 0..run.size {
+      run[k] = word_at(@source, data, scan.column, row)
+      scan.step()
+    }
+    :bits(color, background) => for k in 0..run.size {
+      // Both colors are at hand before the bit is tested, so that there's no branch to mispredict.
+      other = background else run[k]
+      run[k] = if bit_at(@source, data, scan.column, row) { color } else { other }
+      scan.step()
     }
   }
 }
 
 // Only these functions read the data, and they can only be asked for the source's own elements.
+inline fn words_at(source: Source, data: [u32], column: Int, row: Int, count: Size) -> [u32] {
+  proved require 0 <= column < source.width and column + count <= source.width
+  proved require 0 <= row < source.height and source_is_within(source, data.size)
+
+  first = row_start(source, row) + column
+  data[first..first + count]
+}
+
 inline fn word_at(source: Source, data: [u32], column: Int, row: Int) -> u32 {
   proved require 0 <= column < source.width and 0 <= row < source.height
   proved require source_is_within(source, data.size)
@@ -92,24 +107,16 @@ inline fn word_at(source: Source, data: [u32], column: Int, row: Int) -> u32 {
 
 inline fn bit_at(source: Source, data: [u32], column: Int, row: Int) -> Bool {
   proved require 0 <= column < source.width and 0 <= row < source.height
-  proved require source_is_within(source, data.size * word_bits)
+  proved require source_is_within(source, data.size * 32)
 
   bit = row_start(source, row) + column
-  ((data[bit / word_bits] >> (bit % word_bits)) & 1) == 1
+  ((data[bit >> 5] >> (bit & 31)) & 1) == 1
 }
 
 fn row_start(source: Source, row: Int) -> Int {
   proved require 0 <= row < source.height
 
   source.start + row * source.stride
-}
-
-// Which of the source's columns is under the center of one of the area's, and likewise for rows.
-fn under_center(index: Int, source_size: i32, area_size: i32) -> Int {
-  proved require 0 <= index < area_size and source_size > 0
-  claim 0 <= result < source_size
-
-  (2 * index + 1) * source_size / (2 * Int(area_size))
 }
 
 // Whether it covers (x, y), and count pixels from there on.

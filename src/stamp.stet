@@ -82,6 +82,7 @@ pub fn Stamp.draw(
     }
 
     count = min(@span.right - @span.left, @picture.pixels_for(budget.units))
+    if count == 0 { return false }
     window.picture_run(edit pixels, edit budget, @span.left, @span.y, count, @picture, data)
     @span.left += count
     if not @span.is_empty() { return false }
