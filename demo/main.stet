@@ -1,12 +1,18 @@
-// A toy display server. Two clients share a screen and take turns. One asks for a triangle that's
-// four billion pixels wide, and the other still finishes its small picture first.
-import pausedraw { Color, Command, Job, Point, Rect, Window }
+// A toy display server. Three clients share a screen and take turns. One asks for a triangle that's
+// four billion pixels wide, and the others still finish their shapes, text and pictures first.
+import pausedraw { Color, Command, Job, Point, Rect, Source, Window }
 
 const screen_width = 72
-const screen_height = 16
+const screen_height = 22
 const allowance = 280
 
-type Client { name: Text, commands: List<Command>, job: Job, is_done: Bool = false }
+type Client {
+  name: Text,
+  commands: List<Command>,
+  data: List<u32>,
+  job: Job,
+  is_done: Bool = false,
+}
 
 fn point(x: i32, y: i32) -> Point { Point { x, y } }
 
@@ -31,8 +37,32 @@ fn modest_commands() -> List<Command> {
   ]
 }
 
-fn new_client(name: Str, area: Rect, take commands: List<Command>) -> Client {
-  Client { name, commands, job: Job.new(Window.new(screen_width, screen_height, area)) }
+// A word for each of the letters H and I, in five rows of three bits. The top left bit is the least
+// significant.
+const font: [u32] = [0b101_101_111_101_101, 0b111_010_010_010_111]
+const sun: [Str] = [`\ | /`, "- O -", `/ | \`]
+
+// The artist's data is its font, and then its picture.
+fn artist_data() -> List<u32> { font + sun.flat_map(row => row.bytes.map(c => Color(c))) }
+
+fn artist_commands() -> List<Command> {
+  picture = Source { start: i32(font.size), stride: 5, width: 5, height: 3 }
+  [letter(0, 1), letter(1, 9), :image(picture, Rect { x: 18, y: 1, width: 5, height: 3 })]
+}
+
+// A terminal's cells are tall, so a letter is stretched to twice its width.
+fn letter(index: i32, x: i32) -> Command {
+  glyph = Source { start: 32 * index, stride: 3, width: 3, height: 5 }
+  :stencil(glyph, Rect { x, y: 0, width: 6, height: 5 }, '@', none)
+}
+
+fn new_client(
+  name: Str,
+  area: Rect,
+  take commands: List<Command>,
+  take data: List<u32> = [],
+) -> Client {
+  Client { name, commands, data, job: Job.new(Window.new(screen_width, screen_height, area)) }
 }
 
 fn show(pixels: [Color]) {
@@ -47,6 +77,12 @@ fn main() {
   var clients = [
     new_client("greedy", Rect { x: 1, y: 1, width: 46, height: 14 }, greedy_commands()),
     new_client("modest", Rect { x: 49, y: 1, width: 22, height: 14 }, modest_commands()),
+    new_client(
+      "artist",
+      Rect { x: 1, y: 16, width: 70, height: 5 },
+      artist_commands(),
+      artist_data(),
+    ),
   ]
 
   var turn = 0
@@ -54,7 +90,7 @@ fn main() {
     turn += 1
     for edit client in clients {
       if client.is_done { continue }
-      report = client.job.run(client.commands, edit pixels, allowance)
+      report = client.job.run(client.commands, edit pixels, allowance, client.data)
       client.is_done = report.status is not :paused
       outcome = match report.status {
         :paused => "paused in command {client.job.completed}"

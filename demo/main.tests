@@ -10,3 +10,16 @@ test "the modest client finishes while the greedy one is paused in mid-row" {
   expect output.contains("| ................ ")
   expect output.contains("command 3 was refused")
 }
+
+test "the artist shows text and a picture from its data" {
+  var stdout = FakeStdout.new()
+  _ = with Console = edit stdout, Log = FakeLog.new() { main() }
+  rows = stdout.out.utf8_lossy().lines().map(line => Text(line.first_bytes(25)))
+  expect rows[rows.size - 7..rows.size - 2] == [
+    `|  @@  @@  @@@@@@        `,
+    `|  @@  @@    @@     \ | /`,
+    `|  @@@@@@    @@     - O -`,
+    `|  @@  @@    @@     / | \`,
+    `|  @@  @@  @@@@@@        `,
+  ]
+}
