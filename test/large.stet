@@ -1,5 +1,5 @@
 // Runs long lists on large screens, straight through and in short calls, and compares the pixels.
-import pausedraw { Color, Command, Extent, Job, Point, Rect, Window, min_allowance }
+import pausedraw { Color, Command, Extent, Job, Point, Rect, Source, Window, min_allowance }
 import random
 
 const unlimited = 1 << 56
@@ -37,9 +37,9 @@ fn random_command(edit rng: random.Rng, window: Window, count: Size) -> Command 
   }
 }
 
-fn draw(window: Window, commands: [Command], allowance: Size) -> List<Color> {
+fn draw(window: Window, commands: [Command], allowance: Size, data: [u32] = []) -> List<Color> {
   var job = Job.new(window), pixels = List.filled(window.screen_size(), Color(0))
-  while job.run(commands, edit pixels, allowance).status is :paused {}
+  while job.run(commands, edit pixels, allowance, data).status is :paused {}
   if job.completed != commands.size { panic("command {job.completed} was refused") }
   pixels
 }
@@ -59,8 +59,51 @@ fn check_screen(width: Extent, height: Extent, count: Size) {
   }
 }
 
+// Draws the source over a whole screen, as an image and as a stencil, and checks every pixel.
+fn check_picture(width: Extent, height: Extent, source: Source, data: [u32]) {
+  area = Rect { x: 0, y: 0, width: i32(width), height: i32(height) }
+  window = Window.new(width, height, area)
+  allowances: [Size; 2] = [unlimited, min_allowance]
+  for allowance in allowances {
+    image = draw(window, [:image(source, area)], allowance, data)
+    stencil = draw(window, [:stencil(source, area, 2, 1)], allowance, data)
+    for y in 0..height {
+      row = (2 * y + 1) * source.height / (2 * height)
+      for x in 0..width {
+        n = source.start + row * source.stride + (2 * x + 1) * source.width / (2 * width)
+        if image[y * width + x] != data[n] { panic("the image is wrong at {x}, {y}") }
+        if stencil[y * width + x] != 1 + ((data[n / 32] >> (n % 32)) & 1) {
+          panic("the stencil is wrong at {x}, {y}")
+        }
+      }
+    }
+  }
+}
+
+// This stencil is as wide as one can be, and its last row is past the data's first 2^32 bits.
+fn check_widest_stencil() {
+  far = i32.max_value()
+  source = Source { start: far, stride: far, width: far, height: 2 }
+  area = Rect { x: 2 - far, y: 0, width: far, height: 2 }
+  last_bit = 3 * Int(far) - 1
+  var data = List.filled(last_bit / 32 + 1, u32(0))
+  data[last_bit / 32] = 1 << (last_bit % 32)
+  window = Window.new(2, 2, Rect { x: 0, y: 0, width: 2, height: 2 })
+  if draw(window, [:stencil(source, area, 2, 1)], min_allowance, data) != [1, 1, 1, 2] {
+    panic("the widest stencil is wrong")
+  }
+}
+
 fn main() {
   check_screen(7680, 4320, 1_000_000)
   check_screen(4_000_000, 5, 1000)
   check_screen(5, 4_000_000, 1000)
+
+  noise = List.filled_by(7680 * 4320, i => u32.wrap(i * 0x9e3779b1))
+  photo = Source { start: 0, stride: 7680, width: 7680, height: 4320 }
+  check_picture(7680, 4320, photo, noise)
+  check_picture(7679, 1080, Source { ..photo, start: 7680 * 4319, stride: -7680 }, noise)
+  check_picture(4_000_000, 5, photo, noise)
+  check_picture(5, 4_000_000, photo, noise)
+  check_widest_stencil()
 }
