@@ -98,7 +98,11 @@ pub fn Job.run(
       and pixels == old pixels
   }
 
-  // Otherwise it only stops for good at the end of the list, or at a command that has a problem.
+  // A half-drawn command needs just the data that it took to accept it, until it's finished.
+  claim @needs_data_as_started(old self, commands)
+
+  // Unless it's stalled, it only stops for good at the end of the list, or at a command that has a
+  // problem.
   claim result.status is :paused or is_stalled or @next_unread() == @completed
   claim if result.status is :finished { @completed >= commands.size }
   claim if result.status is :refused(problem) and not is_stalled {
@@ -163,11 +167,17 @@ inline fn Job.advance(
   claim result is :paused or pixels == @final_screen(commands, pixels, data)
   claim result is :paused or (old self).is_outside_data(data.size) or @next_unread() == @completed
   claim if result is :finished { @completed >= commands.size }
+  claim if result is :refused(problem) and not (old self).is_outside_data(data.size) {
+    @completed < commands.size
+      and refusal(commands[@completed], @window.width, @window.height, data.size) == problem
+  }
+
   claim (old self).next_unread() <= @next_unread()
   claim every i in (old self).next_unread()..@next_unread() {
     is_accepted(commands, i, @window, data.size)
   }
 
+  claim @needs_data_as_started(old self, commands)
   claim (@progress(budget.units), result, pixels)
     == (old self).progress(old budget.units).stop(commands, @window, old pixels, data)
 
@@ -175,7 +185,7 @@ inline fn Job.advance(
   if @is_outside_data(data.size) { return :refused(:outside_data) }
 
   loop {
-    invariant not @is_outside_data(data.size)
+    invariant not @is_outside_data(data.size) and @needs_data_as_started(old self, commands)
     invariant @progress(budget.units).stop(commands, @window, pixels, data)
       == (old self).progress(old budget.units).stop(commands, @window, old pixels, data)
     invariant covers_steps(
@@ -201,8 +211,21 @@ inline fn Job.advance(
 }
 
 // Whether a command is half-drawn, and data of this many words doesn't hold its whole source.
-fn Job.is_outside_data(self, data_size: Size) -> Bool {
+internal fn Job.is_outside_data(self, data_size: Size) -> Bool {
   @shape is some(shape) and shape.is_outside_data(data_size)
+}
+
+// Whether the sizes of data that would stall it are those that would refuse its half-drawn command.
+// If the earlier job had already started that command, they're the same as they were then.
+internal spec fn Job.needs_data_as_started(self, earlier: Job, commands: [Command]) -> Bool {
+  every size: Size {
+    @is_outside_data(size)
+      == if @completed < earlier.next_unread() {
+        earlier.is_outside_data(size)
+      } else {
+        @completed < @next_unread() and not is_accepted(commands, @completed, @window, size)
+      }
+  }
 }
 
 internal spec fn Job.progress(self, budget: Size) -> Progress {

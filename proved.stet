@@ -7,7 +7,8 @@ import ./src/meaning { is_accepted, screen_after }
 pub type Event = turn(Size) | other_write(Size, Color)
 
 // However a list is paused, and whatever is drawn outside its window meanwhile, calls with the
-// minimum allowance bring it to an end, with the pixels that its commands mean.
+// minimum allowance bring it to an end, with the pixels that its commands mean. The data stays the
+// same.
 pub fn draw_among_others(
   window: Window,
   commands: [Command],
@@ -28,6 +29,7 @@ pub fn draw_among_others(
   for event in events {
     // Neither a turn nor someone else's write changes how the window will end up.
     invariant window.same_inside(job.final_screen(commands, pixels, data), meant)
+    invariant not job.is_outside_data(data.size)
 
     match event {
       :turn(allowance) => _ = job.run(commands, edit pixels, allowance, data)
@@ -41,6 +43,7 @@ pub fn draw_among_others(
 
   loop {
     invariant window.same_inside(job.final_screen(commands, pixels, data), meant)
+    invariant not job.is_outside_data(data.size)
     invariant every i in 0..job.next_unread() { is_accepted(commands, i, window, data.size) }
     decreases job.work_left(commands.size)
 

@@ -134,8 +134,13 @@ pub spec fn stencil_color(
   y: Int,
 ) -> Color? {
   n = try element_under(source, area, x, y)
+  if try bit_of(data, n) { color } else { background }
+}
+
+// Whether the data's bit n is a 1, or none if it has no such bit.
+pub spec fn bit_of(data: [u32], n: Int) -> Bool? {
   word = try data.get(n.floor_div(32))
-  if ((word >> n.floor_mod(32)) & 1) == 1 { color } else { background }
+  ((word >> n.floor_mod(32)) & 1) == 1
 }
 
 pub spec fn line_covers(from: Point, to: Point, x: Int, y: Int) -> Bool {

@@ -1,7 +1,7 @@
 // What an image or a stencil shows, and where. This is the only module that indexes the client's
 // data.
 import ./commands { Color, Problem, Rect, Source }
-import ./meaning { image_color, source_is_within, stencil_color }
+import ./meaning { bit_of, element, element_under, image_color, source_is_within, stencil_color }
 import ./scale { Scan, under_center }
 import ./window { Extent }
 import ./work { sampled_pixel_cost }
@@ -65,7 +65,7 @@ pub fn Picture.pixels_for(self, units: Size) -> Size {
 // Draws on a run of the window's pixels, which starts at (x, y).
 pub inline fn Picture.paint(self, edit run: [Color], data: [u32], x: Int, y: Int) {
   proved require @has_run(x, y, run.size) and @is_within(data.size)
-  claim every k in 0..run.size { run[k] == (@color_at(data, x + k, y) else (old run)[k]) }
+  claim @has_painted(run.size, old run, run, data, x, y)
 
   row = under_center(y - @area.y, @source.height, @area.height)
   first = x - @area.x
@@ -77,10 +77,18 @@ pub inline fn Picture.paint(self, edit run: [Color], data: [u32], x: Int, y: Int
   var scan = Scan.new(first, @source.width, @area.width)
   match @ink {
     :words => for k in 0..run.size {
+      invariant scan.is_at(first + k, @source.width, @area.width)
+      invariant @has_painted(k, old run, run, data, x, y)
+
       run[k] = word_at(@source, data, scan.column, row)
       scan.step()
     }
     :bits(color, background) => for k in 0..run.size {
+      invariant scan.is_at(first + k, @source.width, @area.width)
+      invariant @has_painted(k, old run, run, data, x, y)
+
+      prove element_under(@source, @area, x + k, y) == element(@source, scan.column, row)
+
       // Both colors are at hand before the bit is tested, so that there's no branch to mispredict.
       other = background else run[k]
       run[k] = if bit_at(@source, data, scan.column, row) { color } else { other }
@@ -108,6 +116,7 @@ inline fn word_at(source: Source, data: [u32], column: Int, row: Int) -> u32 {
 inline fn bit_at(source: Source, data: [u32], column: Int, row: Int) -> Bool {
   proved require 0 <= column < source.width and 0 <= row < source.height
   proved require source_is_within(source, data.size * 32)
+  claim bit_of(data, element(source, column, row)) == result
 
   bit = row_start(source, row) + column
   ((data[bit >> 5] >> (bit & 31)) & 1) == 1
@@ -132,6 +141,21 @@ pub spec fn Picture.color_at(self, data: [u32], x: Int, y: Int) -> Color? {
   match @ink {
     :words => image_color(@source, @area, data, x, y)
     :bits(color, background) => stencil_color(@source, @area, color, background, data, x, y)
+  }
+}
+
+// Whether the first count pixels of a run at (x, y) have been drawn, and the rest left alone.
+spec fn Picture.has_painted(
+  self,
+  count: Int,
+  before: [Color],
+  after: [Color],
+  data: [u32],
+  x: Int,
+  y: Int,
+) -> Bool {
+  after.size == before.size and every k in 0..before.size {
+    after[k] == if k < count { @color_at(data, x + k, y) else before[k] } else { before[k] }
   }
 }
 

@@ -41,6 +41,8 @@ pub inline fn Scan.new(index: Int, source_size: Length, area_size: Length) -> Sc
 }
 
 pub inline fn Scan.step(edit self) {
+  proved require @column < 1 << 31
+
   fraction = @fraction + @fraction_step
   carries = fraction >= @length
   @column += @whole_step + Int(carries)

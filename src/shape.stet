@@ -48,6 +48,13 @@ pub fn Shape.start(command: Command, window: Window) -> Shape? {
     shape.work_left(window) <= max_shape_cost(window.width, window.height, pixel_cost)
   }
 
+  claim if result is some(shape) {
+    every size: Size {
+      shape.is_outside_data(size)
+        == (refusal(command, window.width, window.height, size) is not none)
+    }
+  }
+
   // Drawing it to its end does just what the command means.
   claim every pixels: [Color] {
     every data: [u32] {
@@ -91,6 +98,7 @@ pub fn Shape.draw(
       }
   }
 
+  claim every size: Size { @is_outside_data(size) == (old self).is_outside_data(size) }
   claim @work_left(window) + (old budget.units - budget.units) <= (old self).work_left(window)
   claim changes_at_most(old budget.units - budget.units, old pixels, pixels)
   claim covers_steps(old budget.units - budget.units + (old self).prepaid())
