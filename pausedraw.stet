@@ -128,7 +128,8 @@ pub fn Job.run(
     }
   }
 
-  // proved.stet shows from this that nothing outside the window has any effect on a call.
+  // proved.stet shows from this that nothing outside the window, or outside the sources in the
+  // data, has any effect on a call.
   claim (@progress(allowance - result.spent), result.status, pixels)
     == (old self).progress(allowance).stop(commands, @window, old pixels, data)
 

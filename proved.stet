@@ -83,24 +83,29 @@ pub spec fn are_apart(a: Window, b: Window) -> Bool {
       or b.top + b.height <= a.top)
 }
 
-// A client can't tell what's outside its window. Whatever state its job is in, the same call on two
-// screens gives the same report and the same saved job. If they only differed outside the window,
-// they still do.
+// A client can't tell what's outside its window, and its words affect nothing but its pictures.
+// Whatever state its job is in, the same call on two screens, with any two lists of data of one
+// size, gives the same report and the same saved job. If the screens only differed outside the
+// window, and the data outside the commands' sources, the screens still only differ there.
 pub fn run_on_two_screens(
   job: Job,
   commands: [Command],
   edit a: [Color],
   edit b: [Color],
   allowance: Size,
-  data: [u32],
+  data_a: [u32],
+  data_b: [u32],
 ) -> Bool {
   require a.size >= job.window.screen_size(), b.size >= job.window.screen_size()
+  require data_a.size == data_b.size
+  spec same_sources =
+    data_a == data_b or job.progress(allowance).same_sources(commands, data_a, data_b)
   claim result
-  claim if job.window.same_inside(old a, old b) { job.window.same_inside(a, b) }
+  claim if job.window.same_inside(old a, old b) and same_sources { job.window.same_inside(a, b) }
 
-  proof stop_ignores_outside(job.progress(allowance), commands, job.window, a, b, data)
+  proof stop_ignores_outside(job.progress(allowance), commands, job.window, a, b, data_a, data_b)
   var job_a = copy job, job_b = copy job
-  report_a = job_a.run(commands, edit a, allowance, data)
-  report_b = job_b.run(commands, edit b, allowance, data)
+  report_a = job_a.run(commands, edit a, allowance, data_a)
+  report_b = job_b.run(commands, edit b, allowance, data_b)
   report_a == report_b and job_a == job_b
 }

@@ -114,6 +114,7 @@ pub spec fn element_under(source: Source, area: Rect, x: Int, y: Int) -> Int? {
 // The source's column that the area's column takes, and likewise for rows.
 pub spec fn stretched(index: Int, source_size: Int, area_size: Int) -> Int {
   require area_size > 0
+  claim if 0 <= index < area_size and source_size > 0 { 0 <= result < source_size }
 
   ((2 * index + 1) * source_size).floor_div(2 * area_size)
 }
@@ -141,6 +142,32 @@ pub spec fn stencil_color(
 pub spec fn bit_of(data: [u32], n: Int) -> Bool? {
   word = try data.get(n.floor_div(32))
   ((word >> n.floor_mod(32)) & 1) == 1
+}
+
+// Whether two lists of data are the same in each word that holds any of the command's source.
+pub spec fn same_source(command: Command, a: [u32], b: [u32]) -> Bool {
+  match command {
+    :fill(_, _) | :line(_, _, _) | :triangle(_, _, _, _) | :copy(_, _) => true
+    :image(source, _) => same_words(source, a, b)
+    :stencil(source, _, _, _) => same_words_of_bits(source, a, b)
+  }
+}
+
+pub spec fn same_words(source: Source, a: [u32], b: [u32]) -> Bool {
+  every row in 0..source.height {
+    every column in 0..source.width {
+      a.get(element(source, column, row)) == b.get(element(source, column, row))
+    }
+  }
+}
+
+pub spec fn same_words_of_bits(source: Source, a: [u32], b: [u32]) -> Bool {
+  every row in 0..source.height {
+    every column in 0..source.width {
+      a.get(element(source, column, row).floor_div(32))
+        == b.get(element(source, column, row).floor_div(32))
+    }
+  }
 }
 
 pub spec fn line_covers(from: Point, to: Point, x: Int, y: Int) -> Bool {

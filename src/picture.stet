@@ -1,7 +1,10 @@
 // What an image or a stencil shows, and where. This is the only module that indexes the client's
 // data.
 import ./commands { Color, Problem, Rect, Source }
-import ./meaning { bit_of, element, element_under, image_color, source_is_within, stencil_color }
+import ./meaning {
+  bit_of, element, element_under, image_color, same_words, same_words_of_bits, source_is_within,
+  stencil_color,
+}
 import ./scale { Scan, under_center }
 import ./window { Extent }
 import ./work { sampled_pixel_cost }
@@ -164,5 +167,20 @@ pub spec fn Picture.may_paint(self, color: Color, data: [u32]) -> Bool {
   match @ink {
     :words => data.has(color)
     :bits(paint, background) => color == paint or background == color
+  }
+}
+
+// Whether two lists of data are the same in each word that holds any of its source.
+pub spec fn Picture.same_source(self, a: [u32], b: [u32]) -> Bool {
+  match @ink {
+    :words => same_words(@source, a, b)
+    :bits(_, _) => same_words_of_bits(@source, a, b)
+  }
+}
+
+pub proof fn picture_ignores_other_words(picture: Picture, a: [u32], b: [u32]) {
+  require picture.same_source(a, b)
+  claim every y: Int {
+    every x: Int { picture.color_at(a, x, y) == picture.color_at(b, x, y) }
   }
 }

@@ -4,8 +4,8 @@ import ./budget { Budget }
 import ./commands { Color, Command, Problem }
 import ./fill { Fill }
 import ./line { Line }
-import ./meaning { drawn, refusal }
-import ./picture { Picture }
+import ./meaning { drawn, refusal, same_source }
+import ./picture { Picture, picture_ignores_other_words }
 import ./stamp { Stamp }
 import ./triangle { Triangle }
 import ./window { Window, pixels_ignore_outside }
@@ -52,6 +52,12 @@ pub fn Shape.start(command: Command, window: Window) -> Shape? {
     every size: Size {
       shape.is_outside_data(size)
         == (refusal(command, window.width, window.height, size) is not none)
+    }
+  }
+
+  claim if result is some(shape) {
+    every a: [u32] {
+      every b: [u32] { shape.same_source(a, b) == same_source(command, a, b) }
     }
   }
 
@@ -137,6 +143,11 @@ pub spec fn Shape.may_paint(self, color: Color, data: [u32]) -> Bool {
     :blit(_) => false
     :stamp(stamp) => stamp.picture.may_paint(color, data)
   }
+}
+
+// Whether two lists of data are the same in each word that holds any of its source.
+pub spec fn Shape.same_source(self, a: [u32], b: [u32]) -> Bool {
+  if self is :stamp(stamp) { stamp.picture.same_source(a, b) }
 }
 
 // The most that finishing it can cost.
@@ -254,13 +265,15 @@ pub proof fn pause_ignores_outside(
   window: Window,
   a: [Color],
   b: [Color],
-  data: [u32],
+  data_a: [u32],
+  data_b: [u32],
 ) {
-  require shape.fits(window), window.same_inside(a, b)
+  require shape.fits(window), window.same_inside(a, b), shape.same_source(data_a, data_b)
   claim window.same_inside(
-    shape.screen_at(later, window, a, data),
-    shape.screen_at(later, window, b, data),
+    shape.screen_at(later, window, a, data_a),
+    shape.screen_at(later, window, b, data_b),
   )
 
   pixels_ignore_outside(window, a, b)
+  if shape is :stamp(stamp) { picture_ignores_other_words(stamp.picture, data_a, data_b) }
 }
