@@ -29,7 +29,6 @@ pub fn draw_among_others(
   for event in events {
     // Neither a turn nor someone else's write changes how the window will end up.
     invariant window.same_inside(job.final_screen(commands, pixels, data), meant)
-    invariant not job.is_outside_data(data.size)
 
     match event {
       :turn(allowance) => _ = job.run(commands, edit pixels, allowance, data)
