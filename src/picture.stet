@@ -83,6 +83,9 @@ pub inline fn Picture.paint(self, edit run: [Color], data: [u32], x: Int, y: Int
       invariant scan.is_at(first + k, @source.width, @area.width)
       invariant @has_painted(k, old run, run, data, x, y)
 
+      // This step makes the proof quick and steady.
+      prove element_under(@source, @area, x + k, y) == element(@source, scan.column, row)
+
       run[k] = word_at(@source, data, scan.column, row)
       scan.step()
     }

@@ -81,6 +81,7 @@ pub fn Stamp.draw(
       @top += 1
     }
 
+    // Even a run of no pixels would divide to find its place in the source.
     count = min(@span.right - @span.left, @picture.pixels_for(budget.units))
     if count == 0 { return false }
     window.picture_run(edit pixels, edit budget, @span.left, @span.y, count, @picture, data)
