@@ -1,10 +1,10 @@
 // Data that the client rewrites, grows or shrinks between calls.
-import pausedraw { Color, Command, Report, Status, command_cost }
+import pausedraw { Color, Command, Report, command_cost }
 import ./helpers {
   checked_run, new_job, new_screen, rect, screen_width, small, small_rows, source, unlimited,
   untouched,
 }
-import ./model
+import ./plain { PlainJob }
 
 type Side = Int where 1 <= it <= 4
 type Offset = Int where -2 <= it <= 2
@@ -34,54 +34,13 @@ fn Turn.data(self) -> List<u32> {
   List.filled_by(@data_size, i => u32.wrap((Int(@seed) + i) * 0x3779b1))
 }
 
-// What a job pays for at once. A pixel is an index in the screen.
-type Step = check | row | pixel(Int)
-
-fn steps_of(command: Command) -> List<(Step, Int)> {
-  price = if command is :image(from, area) and from.width == area.width { 1 } else { 4 }
-  var steps: List<(Step, Int)> = [(:check, 64)]
-  for y in 0..Int(small.height) {
-    columns = [0, 1, 2, 3].filter(x => model.covers(command, x, y))
-    if not columns.is_empty() { steps.push((:row, 16)) }
-    for x in columns {
-      steps.push((:pixel((small.y + y) * screen_width + small.x + x), price))
-    }
-  }
-
-  steps
-}
-
-// A job that takes one step at a time.
-type PlainJob { pixels: List<Color>, completed: Int = 0, steps_taken: Int = 0 }
-
-fn PlainJob.run(edit self, commands: [Command], allowance: Size, data: [u32]) -> Report {
-  var spent = 0
-  for command in commands[@completed..] {
-    is_refused = model.is_refused(command, small, data)
-    if is_refused and @steps_taken > 0 { return Report { status: :refused(:outside_data), spent } }
-
-    finished = model.draw(@pixels, screen_width, small, [command], data).0
-    for (step, price) in steps_of(command)[@steps_taken..] {
-      if spent + price > allowance { return Report { status: :paused, spent } }
-      spent += price
-      if is_refused { return Report { status: :refused(:outside_data), spent } }
-      if step is :pixel(at) { @pixels[at] = finished[at] }
-      @steps_taken += 1
-    }
-
-    @completed += 1
-    @steps_taken = 0
-  }
-
-  Report { status: :finished, spent }
-}
-
 test "however the data changes, each call matches a job that takes one step at a time" (
   samples: List<Sample>,
   turns: List<Turn>,
 ) {
   commands = samples.map(sample => sample.command())
-  var job = new_job(small), pixels = new_screen(), plain = PlainJob { pixels: new_screen() }
+  var job = new_job(small), pixels = new_screen()
+  var plain = PlainJob { pixels: new_screen(), screen_width, window: small }
   for turn in turns {
     report = checked_run(edit job, commands, edit pixels, turn.allowance, turn.data())
     expect report == plain.run(commands, turn.allowance, turn.data())

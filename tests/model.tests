@@ -55,7 +55,7 @@ pub fn price(window: Rect, commands: [Command], data: [u32] = []) -> Int {
   units
 }
 
-fn row_price(command: Command, width: Int, y: Int) -> Int {
+pub fn row_price(command: Command, width: Int, y: Int) -> Int {
   var pixels = 0
   for x in 0..width { pixels += Int(covers(command, x, y)) }
   match command {
