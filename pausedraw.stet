@@ -10,6 +10,7 @@ import ./src/budget { Budget }
 import ./src/call { Progress }
 import ./src/commands as requests
 import ./src/meaning { is_accepted, refusal, screen_after, screen_after_ignores_outside }
+import ./src/row_rule { RowRule }
 import ./src/shape { Shape, problem_with, shape_ignores_outside }
 import ./src/window as windows
 import ./src/work { changes_at_most, covers_steps, differences, max_shape_cost }
@@ -42,6 +43,9 @@ pub data Report { status: Status, spent: Size }
 pub type Job {
   pub readonly window: Window,
 
+  // Whether it pauses before a row that a call can't finish, in preference to partway through it.
+  pub readonly whole_rows: Bool,
+
   // How many commands have been drawn in full. After a refusal, it's the refused one's index.
   pub readonly completed: Size = 0,
 
@@ -50,10 +54,10 @@ pub type Job {
 }
   claim if @shape is some(shape) { shape.fits(@window) and @completed < 1 << 56 }
 
-pub fn Job.new(window: Window) -> Job {
-  claim result.window == window and result.completed == 0
+pub fn Job.new(window: Window, whole_rows: Bool = false) -> Job {
+  claim result.window == window and result.whole_rows == whole_rows and result.completed == 0
 
-  Job { window }
+  Job { window, whole_rows }
 }
 
 // Draws from where the last call stopped, until the list ends, a command is refused or the next
@@ -132,8 +136,8 @@ pub inline fn Job.run(
 
   // proved.stet shows from this that nothing outside the window, or outside the sources in the
   // data, has any effect on a call.
-  claim (@progress(allowance - result.spent), result.status, pixels)
-    == (old self).progress(allowance).stop(commands, @window, old pixels, data)
+  claim (@progress(allowance, result.spent), result.status, pixels)
+    == (old self).progress(allowance, 0).stop(commands, @window, old pixels, data)
 
   claim terminates
   claim never allocates
@@ -181,16 +185,18 @@ inline fn Job.advance(
   }
 
   claim @needs_data_as_started(old self, commands)
-  claim (@progress(budget.units), result, pixels)
-    == (old self).progress(old budget.units).stop(commands, @window, old pixels, data)
+  claim (@progress(old budget.units, old budget.units - budget.units), result, pixels)
+    == (old self).progress(old budget.units, 0).stop(commands, @window, old pixels, data)
 
   // This is free, since the call has to say so whatever its allowance is.
   if @is_outside_data(data.size) { return :refused(:outside_data) }
 
+  rule = RowRule.new(@whole_rows, budget.units)
   loop {
     invariant not @is_outside_data(data.size) and @needs_data_as_started(old self, commands)
-    invariant @progress(budget.units).stop(commands, @window, pixels, data)
-      == (old self).progress(old budget.units).stop(commands, @window, old pixels, data)
+    invariant @progress(old budget.units, old budget.units - budget.units)
+        .stop(commands, @window, pixels, data)
+      == (old self).progress(old budget.units, 0).stop(commands, @window, old pixels, data)
     invariant covers_steps(
       old budget.units - budget.units + if @shape is none { row_cost } else { 0 }
     )
@@ -204,7 +210,8 @@ inline fn Job.advance(
       @shape = Shape.start(command, @window)
     }
 
-    if edit @shape is some(shape) and not shape.draw(@window, edit pixels, edit budget, data) {
+    if edit @shape is some(shape)
+        and not shape.draw(@window, edit pixels, edit budget, rule, data) {
       return :paused
     }
 
@@ -231,8 +238,11 @@ internal spec fn Job.needs_data_as_started(self, earlier: Job, commands: [Comman
   }
 }
 
-internal spec fn Job.progress(self, budget: Size) -> Progress {
-  Progress { completed: @completed, shape: @shape, budget }
+internal spec fn Job.progress(self, allowance: Size, spent: Size) -> Progress {
+  require spent <= allowance
+
+  rule = RowRule.new(@whole_rows, allowance)
+  Progress { completed: @completed, shape: @shape, budget: allowance - spent, rule }
 }
 
 // The index of the first command that hasn't been started.

@@ -98,11 +98,11 @@ pub fn run_on_two_screens(
   require a.size >= job.window.screen_size(), b.size >= job.window.screen_size()
   require data_a.size == data_b.size
   spec same_sources =
-    data_a == data_b or job.progress(allowance).same_sources(commands, data_a, data_b)
+    data_a == data_b or job.progress(allowance, 0).same_sources(commands, data_a, data_b)
   claim result
   claim if job.window.same_inside(old a, old b) and same_sources { job.window.same_inside(a, b) }
 
-  proof stop_ignores_outside(job.progress(allowance), commands, job.window, a, b, data_a, data_b)
+  proof stop_ignores_outside(job.progress(allowance, 0), commands, job.window, a, b, data_a, data_b)
   var job_a = copy job, job_b = copy job
   report_a = job_a.run(commands, edit a, allowance, data_a)
   report_b = job_b.run(commands, edit b, allowance, data_b)

@@ -5,6 +5,7 @@
 import ./budget { Budget }
 import ./commands { Color, Point, Rect }
 import ./meaning { copied_from }
+import ./row_rule { RowRule }
 import ./span { Span }
 import ./window { Extent, Window }
 import ./work { changes_at_most, cost_of_rows, covers_steps, row_cost }
@@ -49,7 +50,13 @@ pub fn Blit.start(window: Window, source: Rect, to: Point) -> Blit? {
 }
 
 // Copies as much as the budget pays for, and returns whether it finished.
-pub fn Blit.draw(edit self, window: Window, edit pixels: [Color], edit budget: Budget) -> Bool {
+pub fn Blit.draw(
+  edit self,
+  window: Window,
+  edit pixels: [Color],
+  edit budget: Budget,
+  rule: RowRule,
+) -> Bool {
   proved require @fits(window) and pixels.size >= window.screen_size()
   claim @fits(window) and budget.units <= old budget.units
   claim window.same_outside(old pixels, pixels)
@@ -58,7 +65,7 @@ pub fn Blit.draw(edit self, window: Window, edit pixels: [Color], edit budget: B
   claim changes_at_most(old budget.units - budget.units, old pixels, pixels)
   claim covers_steps(old budget.units - budget.units + (old self).prepaid())
   claim result or budget.units < row_cost
-  claim (self, budget.units, result) == (old self).after(old budget.units)
+  claim (self, budget.units, result) == (old self).after(old budget.units, rule)
   claim every y in 0..window.height {
     every x in 0..window.width {
       @outcome(window, pixels, x, y) == (old self).outcome(window, old pixels, x, y)
@@ -68,10 +75,11 @@ pub fn Blit.draw(edit self, window: Window, edit pixels: [Color], edit budget: B
     }
   }
 
+  needed = rule.units_to_start(@right - @left)
   loop {
     invariant @fits(window) and budget.units <= old budget.units
     invariant covers_steps(old budget.units - budget.units + (old self).prepaid() - @prepaid())
-    invariant @after(budget.units) == (old self).after(old budget.units)
+    invariant @after(budget.units, rule) == (old self).after(old budget.units, rule)
     invariant every y in 0..window.height {
       every x in 0..window.width {
         @outcome(window, pixels, x, y) == (old self).outcome(window, old pixels, x, y)
@@ -83,7 +91,8 @@ pub fn Blit.draw(edit self, window: Window, edit pixels: [Color], edit budget: B
 
     if @span.is_empty() {
       if @top == @bottom { return true }
-      if not budget.pay(row_cost) { return false }
+      if budget.units < needed { return false }
+      budget.spend(row_cost)
       y = if @dy > 0 { @bottom - 1 } else { @top }
       @span = Span { y, left: @left, right: @right }
       if @dy > 0 { @bottom -= 1 } else { @top += 1 }
@@ -120,14 +129,14 @@ pub spec fn Blit.work_left(self, window: Window) -> Int {
 pub spec fn Blit.prepaid(self) -> Int { @span.prepaid() }
 
 // Where drawing stops: what's left of the shape and of the budget, and whether it has finished.
-pub spec fn Blit.after(self, budget: Size) -> (Blit, Size, Bool) {
+pub spec fn Blit.after(self, budget: Size, rule: RowRule) -> (Blit, Size, Bool) {
   claim result.1 <= budget
   decreases @bottom - @top
 
   (from_left, rest) = @span.after(budget)
   span = if @dx > 0 { Span { ..@span, right: @span.right - (budget - rest) } } else { from_left }
   is_done = span.is_empty() and @top >= @bottom
-  if is_done or not span.is_empty() or rest < row_cost {
+  if is_done or not span.is_empty() or rest < rule.units_to_start(@right - @left) {
     return (Blit { ..self, span }, rest, is_done)
   }
 
@@ -138,7 +147,7 @@ pub spec fn Blit.after(self, budget: Size) -> (Blit, Size, Bool) {
     Blit { ..self, top: @top + 1, span: row }
   }
 
-  next.after(rest - row_cost)
+  next.after(rest - row_cost, rule)
 }
 
 // Where this pixel is still to be copied from, if it is.

@@ -3,12 +3,13 @@
 import ../pausedraw { Status }
 import ./commands { Color, Command }
 import ./meaning { same_source }
+import ./row_rule { RowRule }
 import ./shape { Shape, pause_ignores_outside, problem_with }
 import ./window { Window }
 import ./work { command_cost }
 
-// How far a call has got, and what's left of its allowance.
-pub spec data Progress { completed: Int, shape: Shape?, budget: Size }
+// How far a call has got, and what's left of its allowance. Its rule never changes.
+pub spec data Progress { completed: Int, shape: Shape?, budget: Size, rule: RowRule }
 
 // Where the call will stop, why, and the screen by then.
 pub spec fn Progress.stop(
@@ -22,13 +23,13 @@ pub spec fn Progress.stop(
 
   if @shape is some(shape) {
     if shape.is_outside_data(data.size) { return (self, :refused(:outside_data), pixels) }
-    (later, budget, is_done) = shape.after(window, @budget)
+    (later, budget, is_done) = shape.after(window, @budget, @rule)
     screen = shape.screen_at(later, window, pixels, data)
     if not is_done {
       return (Progress { ..self, shape: later, budget }, :paused, screen)
     }
 
-    return Progress { completed: @completed + 1, shape: none, budget }.stop(
+    return Progress { ..self, completed: @completed + 1, shape: none, budget }.stop(
       commands, window, screen, data,
     )
   }
@@ -46,7 +47,12 @@ spec fn Progress.after_start(self, command: Command, window: Window, data_size: 
   require @budget >= command_cost, problem_with(command, window, data_size) is none
 
   shape = Shape.start(command, window)
-  Progress { completed: @completed + Int(shape is none), shape, budget: @budget - command_cost }
+  Progress {
+    ..self,
+    completed: @completed + Int(shape is none),
+    shape,
+    budget: @budget - command_cost,
+  }
 }
 
 // Whether two lists of data are the same in the sources of the list and of the half-drawn command.
@@ -79,12 +85,12 @@ pub proof fn stop_ignores_outside(
   decreases (progress.budget, Int(progress.shape is not none))
 
   if progress.shape is some(shape) {
-    (later, budget, _) = shape.after(window, progress.budget)
+    (later, budget, _) = shape.after(window, progress.budget, progress.rule)
     if look_alike {
       pause_ignores_outside(shape, later, window, a, b, data_a, data_b)
     }
 
-    next = Progress { completed: progress.completed + 1, shape: none, budget }
+    next = Progress { ..progress, completed: progress.completed + 1, shape: none, budget }
     stop_ignores_outside(
       next,
       commands,

@@ -2,6 +2,7 @@
 import ./budget { Budget }
 import ./commands { Color, Rect }
 import ./meaning { rect_covers }
+import ./row_rule { RowRule }
 import ./span { Span }
 import ./window { Extent, Window }
 import ./work { changes_at_most, cost_of_rows, covers_steps, row_cost }
@@ -37,6 +38,7 @@ pub simd fn Fill.draw(
   window: Window,
   edit pixels: [Color],
   edit budget: Budget,
+  rule: RowRule,
 ) -> Bool {
   proved require @fits(window) and pixels.size >= window.screen_size()
   claim @fits(window) and budget.units <= old budget.units
@@ -46,7 +48,7 @@ pub simd fn Fill.draw(
   claim changes_at_most(old budget.units - budget.units, old pixels, pixels)
   claim covers_steps(old budget.units - budget.units + (old self).prepaid())
   claim result or budget.units < row_cost
-  claim (self, budget.units, result) == (old self).after(old budget.units)
+  claim (self, budget.units, result) == (old self).after(old budget.units, rule)
   claim every y in 0..window.height {
     every x in 0..window.width {
       @outcome(window, pixels, x, y) == (old self).outcome(window, old pixels, x, y)
@@ -56,10 +58,11 @@ pub simd fn Fill.draw(
     }
   }
 
+  needed = rule.units_to_start(@right - @left)
   loop {
     invariant @fits(window) and budget.units <= old budget.units
     invariant covers_steps(old budget.units - budget.units + (old self).prepaid() - @prepaid())
-    invariant @after(budget.units) == (old self).after(old budget.units)
+    invariant @after(budget.units, rule) == (old self).after(old budget.units, rule)
     invariant every y in 0..window.height {
       every x in 0..window.width {
         @outcome(window, pixels, x, y) == (old self).outcome(window, old pixels, x, y)
@@ -69,7 +72,8 @@ pub simd fn Fill.draw(
 
     if @span.is_empty() {
       if @top == @bottom { return true }
-      if not budget.pay(row_cost) { return false }
+      if budget.units < needed { return false }
+      budget.spend(row_cost)
       @span = Span { y: @top, left: @left, right: @right }
       @top += 1
     }
@@ -93,18 +97,18 @@ pub spec fn Fill.work_left(self, window: Window) -> Int {
 pub spec fn Fill.prepaid(self) -> Int { @span.prepaid() }
 
 // Where drawing stops: what's left of the shape and of the budget, and whether it has finished.
-pub spec fn Fill.after(self, budget: Size) -> (Fill, Size, Bool) {
+pub spec fn Fill.after(self, budget: Size, rule: RowRule) -> (Fill, Size, Bool) {
   claim result.1 <= budget
   decreases @bottom - @top
 
   (span, rest) = @span.after(budget)
   is_done = span.is_empty() and @top >= @bottom
-  if is_done or not span.is_empty() or rest < row_cost {
+  if is_done or not span.is_empty() or rest < rule.units_to_start(@right - @left) {
     return (Fill { ..self, span }, rest, is_done)
   }
 
   row = Span { y: @top, left: @left, right: @right }
-  Fill { ..self, top: @top + 1, span: row }.after(rest - row_cost)
+  Fill { ..self, top: @top + 1, span: row }.after(rest - row_cost, rule)
 }
 
 // Whether this pixel is still to be drawn.

@@ -6,6 +6,7 @@ import ./fill { Fill }
 import ./line { Line }
 import ./meaning { drawn, refusal, same_source }
 import ./picture { Picture, picture_ignores_other_words }
+import ./row_rule { RowRule }
 import ./stamp { Stamp }
 import ./triangle { Triangle }
 import ./window { Window, pixels_ignore_outside }
@@ -91,6 +92,7 @@ pub fn Shape.draw(
   window: Window,
   edit pixels: [Color],
   edit budget: Budget,
+  rule: RowRule,
   data: [u32],
 ) -> Bool {
   proved require @fits(window) and pixels.size >= window.screen_size()
@@ -109,17 +111,17 @@ pub fn Shape.draw(
   claim changes_at_most(old budget.units - budget.units, old pixels, pixels)
   claim covers_steps(old budget.units - budget.units + (old self).prepaid())
   claim result or budget.units < command_cost
-  claim (self, budget.units, result) == (old self).after(window, old budget.units)
+  claim (self, budget.units, result) == (old self).after(window, old budget.units, rule)
   claim @final_screen(window, pixels, data) == (old self).final_screen(window, old pixels, data)
   claim if result { @final_screen(window, pixels, data) == pixels }
   claim pixels == (old self).screen_at(self, window, old pixels, data)
 
   match edit self {
-    :fill(fill) => fill.draw(window, edit pixels, edit budget)
+    :fill(fill) => fill.draw(window, edit pixels, edit budget, rule)
     :line(line) => line.draw(window, edit pixels, edit budget)
-    :triangle(triangle) => triangle.draw(window, edit pixels, edit budget)
-    :blit(blit) => blit.draw(window, edit pixels, edit budget)
-    :stamp(stamp) => stamp.draw(window, edit pixels, edit budget, data)
+    :triangle(triangle) => triangle.draw(window, edit pixels, edit budget, rule)
+    :blit(blit) => blit.draw(window, edit pixels, edit budget, rule)
+    :stamp(stamp) => stamp.draw(window, edit pixels, edit budget, rule, data)
   }
 }
 
@@ -176,12 +178,12 @@ pub spec fn Shape.prepaid(self) -> Int {
 
 // Where drawing stops: what's left of the shape and of the budget, and whether it has finished. No
 // pixel or word of data comes into it.
-pub spec fn Shape.after(self, window: Window, budget: Size) -> (Shape, Size, Bool) {
+pub spec fn Shape.after(self, window: Window, budget: Size, rule: RowRule) -> (Shape, Size, Bool) {
   claim result.1 <= budget
 
   match self {
     :fill(fill) => {
-      (next, rest, is_done) = fill.after(budget)
+      (next, rest, is_done) = fill.after(budget, rule)
       (:fill(next), rest, is_done)
     }
     :line(line) => {
@@ -189,15 +191,15 @@ pub spec fn Shape.after(self, window: Window, budget: Size) -> (Shape, Size, Boo
       (:line(next), rest, is_done)
     }
     :triangle(triangle) => {
-      (next, rest, is_done) = triangle.after(window, budget)
+      (next, rest, is_done) = triangle.after(window, budget, rule)
       (:triangle(next), rest, is_done)
     }
     :blit(blit) => {
-      (next, rest, is_done) = blit.after(budget)
+      (next, rest, is_done) = blit.after(budget, rule)
       (:blit(next), rest, is_done)
     }
     :stamp(stamp) => {
-      (next, rest, is_done) = stamp.after(budget)
+      (next, rest, is_done) = stamp.after(budget, rule)
       (:stamp(next), rest, is_done)
     }
   }

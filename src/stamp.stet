@@ -4,6 +4,7 @@ import ./budget { Budget }
 import ./commands { Color }
 import ./meaning { rect_covers }
 import ./picture { Picture }
+import ./row_rule { RowRule }
 import ./span { Span }
 import ./window { Extent, Window }
 import ./work { changes_at_most, cost_of_rows, covers_steps, row_cost, sampled_pixel_cost }
@@ -42,6 +43,7 @@ pub fn Stamp.draw(
   window: Window,
   edit pixels: [Color],
   edit budget: Budget,
+  rule: RowRule,
   data: [u32],
 ) -> Bool {
   proved require @fits(window) and pixels.size >= window.screen_size()
@@ -53,7 +55,7 @@ pub fn Stamp.draw(
   claim changes_at_most(old budget.units - budget.units, old pixels, pixels)
   claim covers_steps(old budget.units - budget.units + (old self).prepaid())
   claim result or budget.units < row_cost
-  claim (self, budget.units, result) == (old self).after(old budget.units)
+  claim (self, budget.units, result) == (old self).after(old budget.units, rule)
   claim every y in 0..window.height {
     every x in 0..window.width {
       @outcome(window, pixels, data, x, y) == (old self).outcome(window, old pixels, data, x, y)
@@ -63,10 +65,11 @@ pub fn Stamp.draw(
     }
   }
 
+  needed = rule.units_to_start(@picture.cost_of(@right - @left))
   loop {
     invariant @fits(window) and budget.units <= old budget.units
     invariant covers_steps(old budget.units - budget.units + (old self).prepaid() - @prepaid())
-    invariant @after(budget.units) == (old self).after(old budget.units)
+    invariant @after(budget.units, rule) == (old self).after(old budget.units, rule)
     invariant every y in 0..window.height {
       every x in 0..window.width {
         @outcome(window, pixels, data, x, y) == (old self).outcome(window, old pixels, data, x, y)
@@ -76,7 +79,8 @@ pub fn Stamp.draw(
 
     if @span.is_empty() {
       if @top == @bottom { return true }
-      if not budget.pay(row_cost) { return false }
+      if budget.units < needed { return false }
+      budget.spend(row_cost)
       @span = Span { y: @top, left: @left, right: @right }
       @top += 1
     }
@@ -108,19 +112,21 @@ pub spec fn Stamp.work_left(self, window: Window) -> Int {
 pub spec fn Stamp.prepaid(self) -> Int { @span.prepaid() }
 
 // Where drawing stops: what's left of the shape and of the budget, and whether it has finished.
-pub spec fn Stamp.after(self, budget: Size) -> (Stamp, Size, Bool) {
+pub spec fn Stamp.after(self, budget: Size, rule: RowRule) -> (Stamp, Size, Bool) {
   claim result.1 <= budget
   decreases @bottom - @top
 
   count = min(max(@span.size(), 0), @picture.pixels_for(budget))
   (span, rest) = (Span { ..@span, left: @span.left + count }, budget - @picture.cost_of(count))
   is_done = span.is_empty() and @top >= @bottom
-  if is_done or not span.is_empty() or rest < row_cost {
+  if is_done
+      or not span.is_empty()
+      or rest < rule.units_to_start(@picture.cost_of(@right - @left)) {
     return (Stamp { ..self, span }, rest, is_done)
   }
 
   row = Span { y: @top, left: @left, right: @right }
-  Stamp { ..self, top: @top + 1, span: row }.after(rest - row_cost)
+  Stamp { ..self, top: @top + 1, span: row }.after(rest - row_cost, rule)
 }
 
 // Whether this pixel is still to be drawn.

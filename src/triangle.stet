@@ -6,6 +6,7 @@ import ./budget { Budget }
 import ./commands { Color, Point }
 import ./edge { Edge, Track, stays_exact }
 import ./meaning { passes_left, triangle_covers }
+import ./row_rule { RowRule }
 import ./span { Span }
 import ./window { Extent, Window }
 import ./work { changes_at_most, cost_of_rows, covers_steps, row_cost }
@@ -89,6 +90,7 @@ pub simd fn Triangle.draw(
   window: Window,
   edit pixels: [Color],
   edit budget: Budget,
+  rule: RowRule,
 ) -> Bool {
   proved require @fits(window) and pixels.size >= window.screen_size()
   claim @fits(window) and budget.units <= old budget.units
@@ -98,7 +100,7 @@ pub simd fn Triangle.draw(
   claim changes_at_most(old budget.units - budget.units, old pixels, pixels)
   claim covers_steps(old budget.units - budget.units + (old self).prepaid())
   claim result or budget.units < row_cost
-  claim (self, budget.units, result) == (old self).after(window, old budget.units)
+  claim (self, budget.units, result) == (old self).after(window, old budget.units, rule)
   claim every y in 0..window.height {
     every x in 0..window.width {
       @outcome(window, pixels, x, y) == (old self).outcome(window, old pixels, x, y)
@@ -111,7 +113,7 @@ pub simd fn Triangle.draw(
   loop {
     invariant @fits(window) and budget.units <= old budget.units
     invariant covers_steps(old budget.units - budget.units + (old self).prepaid() - @prepaid())
-    invariant @after(window, budget.units) == (old self).after(window, old budget.units)
+    invariant @after(window, budget.units, rule) == (old self).after(window, old budget.units, rule)
     invariant every y in 0..window.height {
       every x in 0..window.width {
         @outcome(window, pixels, x, y) == (old self).outcome(window, old pixels, x, y)
@@ -121,10 +123,11 @@ pub simd fn Triangle.draw(
 
     if @span.is_empty() {
       if @top == @bottom { return true }
-      if not budget.pay(row_cost) { return false }
+      row = @next_row(window)
+      if budget.units < rule.units_to_start(row.right - row.left) { return false }
+      budget.spend(row_cost)
       if @top == @middle { @short = @lower }
-      (one, other) = (window.clip_x(@long.position), window.clip_x(@short.position))
-      @span = Span { y: @top, left: min(one, other), right: max(one, other) }
+      @span = row
       @top += 1
       @long.step()
       @short.step()
@@ -133,6 +136,13 @@ pub simd fn Triangle.draw(
     @span.paint(window, edit pixels, @color, edit budget)
     if not @span.is_empty() { return false }
   }
+}
+
+// The visible part of the first row that hasn't been started.
+inline fn Triangle.next_row(self, window: Window) -> Span {
+  short = if @top == @middle { @lower.position } else { @short.position }
+  (one, other) = (window.clip_x(@long.position), window.clip_x(short))
+  Span { y: @top, left: min(one, other), right: max(one, other) }
 }
 
 pub spec fn Triangle.fits(self, window: Window) -> Bool {
@@ -155,19 +165,24 @@ pub spec fn Triangle.work_left(self, window: Window) -> Int {
 pub spec fn Triangle.prepaid(self) -> Int { @span.prepaid() }
 
 // Where drawing stops: what's left of the shape and of the budget, and whether it has finished.
-pub spec fn Triangle.after(self, window: Window, budget: Size) -> (Triangle, Size, Bool) {
+pub spec fn Triangle.after(
+  self,
+  window: Window,
+  budget: Size,
+  rule: RowRule,
+) -> (Triangle, Size, Bool) {
   claim result.1 <= budget
   decreases @bottom - @top
 
   (span, rest) = @span.after(budget)
   is_done = span.is_empty() and @top >= @bottom
-  if is_done or not span.is_empty() or rest < row_cost {
-    return (Triangle { ..self, span }, rest, is_done)
-  }
-
   short = if @top == @middle { @lower } else { @short }
   (one, other) = (window.clip_x(@long.position), window.clip_x(short.position))
   row = Span { y: @top, left: min(one, other), right: max(one, other) }
+  if is_done or not span.is_empty() or rest < rule.units_to_start(row.size()) {
+    return (Triangle { ..self, span }, rest, is_done)
+  }
+
   next = Triangle {
     ..self,
     top: @top + 1,
@@ -176,7 +191,7 @@ pub spec fn Triangle.after(self, window: Window, budget: Size) -> (Triangle, Siz
     span: row,
   }
 
-  next.after(window, rest - row_cost)
+  next.after(window, rest - row_cost, rule)
 }
 
 // Whether this pixel is still to be drawn.

@@ -27,8 +27,8 @@ pub fn far_points() -> List<Point> {
   xs.flat_map(x => ys.map(y => point(x, y)))
 }
 
-pub fn new_job(window: Rect = area) -> Job {
-  Job.new(Window.new(screen_width, screen_height, window))
+pub fn new_job(window: Rect = area, whole_rows: Bool = false) -> Job {
+  Job.new(Window.new(screen_width, screen_height, window), whole_rows)
 }
 
 // Every pixel is different, so any that's moved or changed shows.
@@ -92,7 +92,7 @@ pub fn checked_run(
 }
 
 // Runs the commands straight through, and again with each of the allowances in turn and then the
-// minimum. Both runs have to match the model's pixels and its price.
+// minimum, with and without whole rows. Each run has to match the model's pixels and its price.
 pub fn expect_model(
   commands: [Command],
   allowances: [Size] = [],
@@ -108,18 +108,20 @@ pub fn expect_model(
   expect straight.status != :paused
     and (straight.status == :finished) == (completed == commands.size)
 
-  job = new_job(window)
-  pixels = new_screen()
-  var report = Report { status: :paused, spent: 0 }, spent = 0, calls = 0
-  while report.status is :paused {
-    allowance = if calls < allowances.size { allowances[calls] } else { min_allowance }
-    report = checked_run(edit job, commands, edit pixels, allowance, data)
-    spent += report.spent
-    calls += 1
-  }
+  for whole_rows in [false, true] {
+    job = new_job(window, whole_rows)
+    pixels = new_screen()
+    var report = Report { status: :paused, spent: 0 }, spent = 0, calls = 0
+    while report.status is :paused {
+      allowance = if calls < allowances.size { allowances[calls] } else { min_allowance }
+      report = checked_run(edit job, commands, edit pixels, allowance, data)
+      spent += report.spent
+      calls += 1
+    }
 
-  expect pixels == expected and job.completed == completed
-  expect report.status == straight.status and spent == straight.spent
+    expect pixels == expected and job.completed == completed
+    expect report.status == straight.status and spent == straight.spent
+  }
 }
 
 // Tries a first pause after every possible amount of work.

@@ -104,9 +104,9 @@ test "a job neither owns nor borrows memory" { expect is_plain(new_job()) }
 // A plain value has one size whatever it holds. memory_size goes by a development build's layout,
 // which is 8 bytes more than an optimized one's. The long list spreads out what it adds for an
 // allocation, which would hide a new field.
-test "a job takes the 224 bytes that README.md says" {
+test "a job takes the 232 bytes that README.md says" {
   jobs = List.filled(10_000, new_job())
-  expect bytes.memory_size(jobs).map(size => size / jobs.size) == 224
+  expect bytes.memory_size(jobs).map(size => size / jobs.size) == 232
 }
 
 test "the prices are those in README.md" {

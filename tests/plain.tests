@@ -3,8 +3,9 @@
 import pausedraw { Color, Command, Rect, Report }
 import ./model
 
-// What a job pays for at once. A pixel is a position in the window.
-type Step = check | row | pixel(Int, Int)
+// What a job pays for at once. A row comes with its whole price, and a pixel is a position in the
+// window.
+type Step = check | row(Int) | pixel(Int, Int)
 
 fn steps_of(command: Command, window: Rect) -> List<(Step, Int)> {
   var columns = List.filled_by(Size(window.width), x => x)
@@ -35,7 +36,8 @@ fn steps_of(command: Command, window: Rect) -> List<(Step, Int)> {
   }
 
   for y in rows {
-    if model.row_price(command, window.width, y) > 0 { steps.push((:row, 16)) }
+    row_price = model.row_price(command, window.width, y)
+    if row_price > 0 { steps.push((:row(row_price), 16)) }
     for x in columns {
       if model.covers(command, x, y) { steps.push((:pixel(x, y), pixel_price)) }
     }
@@ -48,6 +50,7 @@ pub data PlainJob {
   pixels: List<Color>,
   screen_width: Int,
   window: Rect,
+  whole_rows: Bool = false,
   completed: Int = 0,
   steps_taken: Int = 0,
 }
@@ -62,6 +65,11 @@ pub fn PlainJob.run(edit self, commands: [Command], allowance: Size, data: [u32]
     finished = model.draw(@pixels, @screen_width, @window, [command], data).0
     for (step, price) in steps_of(command, @window)[@steps_taken..] {
       if spent + price > allowance { return Report { status: :paused, spent } }
+      if @whole_rows and step is :row(row_price) and spent + row_price > allowance {
+        // A call with the minimum allowance has to get somewhere.
+        if spent > 0 or allowance < 64 { return Report { status: :paused, spent } }
+      }
+
       spent += price
       if is_refused { return Report { status: :refused(:outside_data), spent } }
       if step is :pixel(x, y) {

@@ -1,13 +1,16 @@
 // Where calls pause, in a window whose rows can cost more than the minimum allowance.
-import pausedraw { Color, Command, Job, Point, Rect, Window }
+import pausedraw { Color, Command, Job, Point, Rect, Report, Window, min_allowance }
 import ./helpers { checked_run, point, rect, source }
+import ./model
 import ./plain { PlainJob }
 
 const screen_width = 106
 const screen_height = 7
 const wide = Rect { x: 3, y: 2, width: 100, height: 3 }
 
-fn new_job() -> Job { Job.new(Window.new(screen_width, screen_height, wide)) }
+fn new_job(whole_rows: Bool = true) -> Job {
+  Job.new(Window.new(screen_width, screen_height, wide), whole_rows)
+}
 
 fn new_screen() -> List<Color> {
   List.filled_by(screen_width * screen_height, i => u32(1000 + i))
@@ -57,9 +60,9 @@ fn Turn.data(self) -> List<u32> {
   List.filled_by(if @has_data { 120 } else { 0 }, i => u32.wrap((Int(@seed) + i) * 0x3779b1))
 }
 
-fn expect_plain_job(commands: [Command], turns: [Turn]) {
-  var job = new_job(), pixels = new_screen()
-  var plain = PlainJob { pixels: new_screen(), screen_width, window: wide }
+fn expect_plain_job(commands: [Command], turns: [Turn], whole_rows: Bool) {
+  var job = new_job(whole_rows), pixels = new_screen()
+  var plain = PlainJob { pixels: new_screen(), screen_width, window: wide, whole_rows }
   for turn in turns {
     report = checked_run(edit job, commands, edit pixels, turn.allowance, turn.data())
     expect report == plain.run(commands, turn.allowance, turn.data())
@@ -71,5 +74,154 @@ test "each call of any scene matches a job that takes one step at a time" (
   steps: List<Step>,
   turns: List<Turn>,
 ) {
-  expect_plain_job(commands_for(steps), turns)
+  expect_plain_job(commands_for(steps), turns, whole_rows: each(false, true))
+}
+
+test "whole rows end with the model's pixels and price, however small the allowance" (
+  steps: List<Step>,
+  allowance: Allowance,
+) {
+  (commands, data) = (commands_for(steps), Turn { allowance, has_data: true, seed: 1 }.data())
+  var job = new_job(), pixels = new_screen(), spent = 0
+  loop {
+    report = checked_run(edit job, commands, edit pixels, max(allowance, min_allowance), data)
+    spent += report.spent
+    if report.status is not :paused { break }
+  }
+
+  expect (pixels, job.completed) == model.draw(new_screen(), screen_width, wide, commands, data)
+  expect spent == model.price(wide, commands, data)
+}
+
+// A job with a screen and a list of its own.
+type Client { commands: List<Command>, job: Job = new_job(), pixels: List<Color> = new_screen() }
+
+fn Client.run(edit self, allowance: Size, data: [u32] = []) -> Report {
+  checked_run(edit @job, @commands, edit @pixels, allowance, data)
+}
+
+// How many pixels have changed in each of the window's rows.
+fn Client.changed(self) -> List<Int> {
+  [0, 1, 2].map(y => row(@pixels, y).count(color => color < 1000))
+}
+
+fn row(pixels: [Color], y: Int) -> [Color] {
+  start = (wide.y + y) * screen_width + wide.x
+  pixels[start..start + wide.width]
+}
+
+fn paused(spent: Size) -> Report { Report { status: :paused, spent } }
+
+fn finished(spent: Size) -> Report { Report { status: :finished, spent } }
+
+fn whole_fill() -> List<Command> { [:fill(rect(0, 0, 100, 3), 1)] }
+
+test "a fill pauses between rows" {
+  var client = Client { commands: whole_fill() }
+  expect client.run(250) == paused(180) and client.changed() == [100, 0, 0]
+  expect client.run(250) == finished(232) and client.changed() == [100, 100, 100]
+}
+
+test "a job that doesn't ask for whole rows pauses partway through one" {
+  job = Job.new(Window.new(screen_width, screen_height, wide))
+  var client = Client { commands: whole_fill(), job }
+  expect client.run(250) == paused(250) and client.changed() == [100, 54, 0]
+  expect client.run(250) == finished(162)
+}
+
+test "a row is drawn when there's exactly enough for it" {
+  var client = Client { commands: whole_fill() }
+  expect client.run(296) == paused(296) and client.changed() == [100, 100, 0]
+
+  client = Client { commands: whole_fill() }
+  expect client.run(295) == paused(180) and client.changed() == [100, 0, 0]
+
+  client = Client { commands: whole_fill() }
+  expect client.run(179) == paused(64) and client.changed() == [0, 0, 0]
+  expect client.run(179) == paused(116) and client.changed() == [100, 0, 0]
+}
+
+test "a row's price leaves out its clipped pixels" {
+  var client = Client { commands: [:fill(rect(90, 0, 1000, 3), 1)] }
+  expect client.run(140) == paused(116) and client.changed() == [10, 10, 0]
+  expect client.run(140) == finished(26)
+}
+
+test "each row of a triangle has its own price" {
+  commands: List<Command> = [:triangle(point(0, 0), point(60, 0), point(0, 3), 1)]
+  var client = Client { commands }
+  expect client.run(175) == paused(130) and client.changed() == [50, 0, 0]
+  expect client.run(175) == finished(72) and client.changed() == [50, 30, 10]
+
+  client = Client { commands }
+  expect client.run(176) == paused(176) and client.changed() == [50, 30, 0]
+}
+
+test "an overlapping copy pauses between rows, from the bottom up" {
+  var client = Client { commands: [:copy(rect(0, 0, 100, 2), point(0, 1))] }
+  before = new_screen()
+  expect client.run(250) == paused(180)
+  for y, from in [0, 1, 1] { expect row(client.pixels, y) == row(before, from) }
+  expect client.run(250) == finished(116)
+  for y, from in [0, 0, 1] { expect row(client.pixels, y) == row(before, from) }
+}
+
+fn ten_of(color: Color) -> List<Color> { List.filled(10, color) }
+
+test "each row of an image comes from one call's data" {
+  var client = Client { commands: [:image(source(0, 2, 2, 2), rect(0, 0, 20, 2))] }
+  expect client.run(200, [1, 2, 3, 4]) == paused(160) and client.changed() == [20, 0, 0]
+  expect client.run(200, [5, 6, 7, 8]) == finished(96)
+  expect row(client.pixels, 0)[..20] == ten_of(1) + ten_of(2)
+  expect row(client.pixels, 1)[..20] == ten_of(7) + ten_of(8)
+}
+
+test "a stencil's row costs as much when it's left alone" {
+  var client = Client { commands: [:stencil(source(0, 1, 1, 2), rect(0, 0, 20, 2), 7, none)] }
+  expect client.run(200, [1]) == paused(160) and client.changed() == [20, 0, 0]
+  expect row(client.pixels, 0)[..20] == ten_of(7) + ten_of(7)
+  before = copy client.pixels
+  expect client.run(200, [1]) == finished(96) and client.pixels == before
+}
+
+test "a line still pauses between any two pixels" {
+  var client = Client {
+    commands: [:fill(rect(0, 0, 10, 1), 1), :line(point(0, 1), point(99, 1), 2)],
+  }
+
+  expect client.run(250) == paused(250) and client.changed() == [10, 12, 0]
+  expect client.job.completed == 1
+}
+
+test "a row that costs more than the allowance is split, but only at the start of a call" {
+  var client = Client { commands: whole_fill() }
+  expect client.run(100) == paused(64) and client.changed() == [0, 0, 0]
+  expect client.run(100) == paused(100) and client.changed() == [84, 0, 0]
+  expect client.run(100) == paused(16) and client.changed() == [100, 0, 0]
+  expect client.run(115) == paused(115) and client.changed() == [100, 99, 0]
+  expect client.run(117) == finished(117)
+}
+
+test "less than the minimum allowance splits no row, but goes on with one that's split" {
+  var client = Client { commands: whole_fill() }
+  expect client.run(64) == paused(64)
+  expect client.run(63) == paused(0) and client.changed() == [0, 0, 0]
+  expect client.run(64) == paused(64) and client.changed() == [48, 0, 0]
+  expect client.run(10) == paused(10) and client.changed() == [58, 0, 0]
+}
+
+test "with enough for the dearest row, a pause leaves each row as it was or as it will be" (
+  step: Step,
+) {
+  if step is :line(_, _) { return }
+  data = Turn { allowance: 0, has_data: true, seed: 1 }.data()
+  var client = Client { commands: commands_for([step]) }
+  before = new_screen()
+  after = model.draw(before, screen_width, wide, client.commands, data).0
+  allowance = 16 + if step is :stretched_image(_, _, _) | :stencil(_, _, _, _) { 400 } else { 100 }
+  while client.run(allowance, data).status is :paused {
+    for y in 0..3 {
+      expect row(client.pixels, y) == row(before, y) or row(client.pixels, y) == row(after, y)
+    }
+  }
 }
