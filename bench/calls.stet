@@ -74,25 +74,27 @@ simd fn counted_call(
   job.run(commands, edit pixels, allowance, data).spent
 }
 
-fn call_on_screen(width: Extent, height: Extent) {
+fn call_on_screen(width: Extent, height: Extent, whole_rows: Bool) {
   window = Window.new(width, height, rect(0, 0, width, height))
   noise = List.filled_by(data_size, i => u32.wrap(i * 0x9e3779b1))
   for (name, command) in hostile_commands(width, height) {
     commands = List.filled(list_size, command)
-    var job = Job.new(window), pixels = List.filled(window.screen_size(), Color(0))
+    var job = Job.new(window, whole_rows), pixels = List.filled(window.screen_size(), Color(0))
     for round in 0..rounds {
       // In one round the data has shrunk, which stalls any picture that's half-drawn.
       data = if round == 2 { noise[..0] } else { noise[..] }
       for allowance in allowances {
         spent = counted_call(edit job, commands, edit pixels, allowance, data)
-        Console.print("{spent} {name}, {width} x {height}")
+        Console.print("{spent} {name}, {width} x {height}, whole rows: {whole_rows}")
       }
     }
   }
 }
 
 fn main() {
-  call_on_screen(640, 480)
-  call_on_screen(300_000, 3)
-  call_on_screen(3, 300_000)
+  for whole_rows in [false, true] {
+    call_on_screen(640, 480, whole_rows)
+    call_on_screen(300_000, 3, whole_rows)
+    call_on_screen(3, 300_000, whole_rows)
+  }
 }

@@ -11,7 +11,7 @@ import subprocess
 import sys
 import tempfile
 
-# README.md gives these. On x86-64 with AVX2, calls take up to about 240, and 9 a unit.
+# README.md gives these. On x86-64 with AVX2, calls take up to about 255, and 9 a unit.
 PER_CALL = 300
 PER_UNIT = 12
 

@@ -37,8 +37,14 @@ fn random_command(edit rng: random.Rng, window: Window, count: Size) -> Command 
   }
 }
 
-fn draw(window: Window, commands: [Command], allowance: Size, data: [u32] = []) -> List<Color> {
-  var job = Job.new(window), pixels = List.filled(window.screen_size(), Color(0))
+fn draw(
+  window: Window,
+  commands: [Command],
+  allowance: Size,
+  data: [u32] = [],
+  whole_rows: Bool = false,
+) -> List<Color> {
+  var job = Job.new(window, whole_rows), pixels = List.filled(window.screen_size(), Color(0))
   while job.run(commands, edit pixels, allowance, data).status is :paused {}
   if job.completed != commands.size { panic("command {job.completed} was refused") }
   pixels
@@ -52,6 +58,10 @@ fn check_screen(width: Extent, height: Extent, count: Size) {
   commands = List.filled_by(count, _ => random_command(edit rng, window, count))
   straight = draw(window, commands, unlimited)
   if draw(window, commands, min_allowance) != straight { panic("pausing changed the pixels") }
+  if draw(window, commands, 10_000, whole_rows: true) != straight {
+    panic("whole rows changed the pixels")
+  }
+
   if straight.count(color => color != 0) < straight.size / 10 { panic("too little was drawn") }
   for at, color in straight {
     is_inside = 0 < at % width < width - 1 and 0 < at / width < height - 1
@@ -63,10 +73,10 @@ fn check_screen(width: Extent, height: Extent, count: Size) {
 fn check_picture(width: Extent, height: Extent, source: Source, data: [u32]) {
   area = Rect { x: 0, y: 0, width: i32(width), height: i32(height) }
   window = Window.new(width, height, area)
-  allowances: [Size; 2] = [unlimited, min_allowance]
-  for allowance in allowances {
-    image = draw(window, [:image(source, area)], allowance, data)
-    stencil = draw(window, [:stencil(source, area, 2, 1)], allowance, data)
+  runs: [(Size, Bool); 3] = [(unlimited, false), (min_allowance, false), (10_000, true)]
+  for (allowance, whole_rows) in runs {
+    image = draw(window, [:image(source, area)], allowance, data, whole_rows)
+    stencil = draw(window, [:stencil(source, area, 2, 1)], allowance, data, whole_rows)
     for y in 0..height {
       row = (2 * y + 1) * source.height / (2 * height)
       for x in 0..width {
@@ -94,7 +104,24 @@ fn check_widest_stencil() {
   }
 }
 
+// Fills a 1920 by 1080 screen in calls of 10,000 units. Returns how many of them pause, and how
+// many of those leave a row with its first pixel drawn and its last one blank.
+fn count_pauses(whole_rows: Bool) -> (Int, Int) {
+  area = Rect { x: 0, y: 0, width: 1920, height: 1080 }
+  var job = Job.new(Window.new(1920, 1080, area), whole_rows)
+  var pixels = List.filled(1920 * 1080, Color(0)), pauses = 0, notches = 0
+  while job.run([:fill(area, 1)], edit pixels, 10_000).status is :paused {
+    pauses += 1
+    if pixels.chunks(1920).any(row => row.first() != row.last()) { notches += 1 }
+  }
+
+  (pauses, notches)
+}
+
 fn main() {
+  if count_pauses(whole_rows: false) != (209, 207) { panic("a fill's pauses have moved") }
+  if count_pauses(whole_rows: true) != (215, 0) { panic("a fill didn't pause every five rows") }
+
   check_screen(7680, 4320, 1_000_000)
   check_screen(4_000_000, 5, 1000)
   check_screen(5, 4_000_000, 1000)
