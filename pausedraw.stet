@@ -74,9 +74,13 @@ pub inline fn Job.run(
 ) -> Report {
   require pixels.size >= @window.screen_size()
 
-  // It keeps to its allowance, and only pauses when it can't pay for another step.
+  // It keeps to its allowance, and only pauses when it can't pay for another step. With whole rows,
+  // that step may be a row, but then the call has already got somewhere.
   claim result.spent <= allowance
-  claim if result.status is :paused { allowance - result.spent < min_allowance }
+  claim if result.status is :paused {
+    allowance - result.spent < min_allowance
+      or (result.spent > 0 and @waits_for_row(allowance - result.spent))
+  }
 
   // No pixel is changed without being paid for.
   claim differences(old pixels, pixels) <= result.spent
@@ -102,6 +106,14 @@ pub inline fn Job.run(
     result == Report { status: :refused(:outside_data), spent: 0 }
       and self == old self
       and pixels == old pixels
+  }
+
+  // With whole rows, it only stops in mid-row if its whole allowance wouldn't finish the first row
+  // that it came to. So with enough for any row of the window, it never does.
+  claim @whole_rows == old @whole_rows
+  claim if @whole_rows and not is_stalled and @is_mid_row() { (old self).has_to_split(allowance) }
+  claim if @whole_rows and allowance >= row_cost + sampled_pixel_cost * @window.width {
+    is_stalled or not @is_mid_row()
   }
 
   // A half-drawn command needs just the data that it took to accept it, until it's finished.
@@ -166,7 +178,16 @@ inline fn Job.advance(
   claim budget.units <= old budget.units
     and changes_at_most(old budget.units - budget.units, old pixels, pixels)
   claim covers_steps(old budget.units - budget.units + row_cost)
-  claim if result is :paused { budget.units < min_allowance }
+  claim if result is :paused {
+    budget.units < min_allowance
+      or (budget.units < old budget.units and @waits_for_row(budget.units))
+  }
+
+  claim @whole_rows == old @whole_rows
+  claim if @whole_rows and not (old self).is_outside_data(data.size) and @is_mid_row() {
+    (old self).has_to_split(old budget.units)
+  }
+
   claim result is :refused(_)
     or @work_left(commands.size) + (old budget.units - budget.units)
       <= (old self).work_left(commands.size)
@@ -197,6 +218,7 @@ inline fn Job.advance(
     invariant @progress(old budget.units, old budget.units - budget.units)
         .stop(commands, @window, pixels, data)
       == (old self).progress(old budget.units, 0).stop(commands, @window, old pixels, data)
+    invariant @shape is none or (self == old self and budget.units == old budget.units)
     invariant covers_steps(
       old budget.units - budget.units + if @shape is none { row_cost } else { 0 }
     )
@@ -236,6 +258,27 @@ internal spec fn Job.needs_data_as_started(self, earlier: Job, commands: [Comman
         @completed < @next_unread() and not is_accepted(commands, @completed, @window, size)
       }
   }
+}
+
+// Whether it has paid to start a row, and hasn't finished it.
+pub spec fn Job.is_mid_row(self) -> Bool {
+  @shape is some(shape) and shape.next_row(@window).is_started
+}
+
+// The units that its half-drawn command needs to finish the row that it's in or before. It's 0 for
+// a line, and between commands.
+pub spec fn Job.row_price(self) -> Int {
+  if @shape is some(shape) { shape.next_row(@window).price } else { 0 }
+}
+
+// Whether it has whole rows, and is before one that these units won't pay for.
+pub spec fn Job.waits_for_row(self, units: Int) -> Bool {
+  @whole_rows and not @is_mid_row() and units < @row_price()
+}
+
+// Whether a call with this allowance has to draw some of a row, and can't finish it.
+pub spec fn Job.has_to_split(self, allowance: Size) -> Bool {
+  allowance < @row_price() and (@is_mid_row() or allowance >= min_allowance)
 }
 
 internal spec fn Job.progress(self, allowance: Size, spent: Size) -> Progress {

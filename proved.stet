@@ -8,13 +8,14 @@ pub type Event = turn(Size) | other_write(Size, Color)
 
 // However a list is paused, and whatever is drawn outside its window meanwhile, calls with the
 // minimum allowance bring it to an end, with the pixels that its commands mean. The data stays the
-// same.
+// same, and the job may or may not have whole rows.
 pub fn draw_among_others(
   window: Window,
   commands: [Command],
   edit pixels: [Color],
   data: [u32],
   events: [Event],
+  whole_rows: Bool,
 ) -> Job {
   require pixels.size >= window.screen_size()
   spec meant = screen_after(commands, 0, window, old pixels, data)
@@ -25,7 +26,7 @@ pub fn draw_among_others(
   claim not is_accepted(commands, result.completed, window, data.size)
   claim terminates
 
-  var job = Job.new(window)
+  var job = Job.new(window, whole_rows)
   for event in events {
     // Neither a turn nor someone else's write changes how the window will end up.
     invariant window.same_inside(job.final_screen(commands, pixels, data), meant)

@@ -2,7 +2,7 @@
 import ./budget { Budget }
 import ./commands { Color, Rect }
 import ./meaning { rect_covers }
-import ./row_rule { RowRule }
+import ./row_rule { NextRow, RowRule }
 import ./span { Span }
 import ./window { Extent, Window }
 import ./work { changes_at_most, cost_of_rows, covers_steps, row_cost }
@@ -47,7 +47,9 @@ pub simd fn Fill.draw(
   claim @work_left(window) + (old budget.units - budget.units) <= (old self).work_left(window)
   claim changes_at_most(old budget.units - budget.units, old pixels, pixels)
   claim covers_steps(old budget.units - budget.units + (old self).prepaid())
-  claim result or budget.units < row_cost
+  claim result
+    or rule.allows_pause((old self).next_row(), old budget.units, @next_row(), budget.units)
+
   claim (self, budget.units, result) == (old self).after(old budget.units, rule)
   claim every y in 0..window.height {
     every x in 0..window.width {
@@ -61,6 +63,7 @@ pub simd fn Fill.draw(
   needed = rule.units_to_start(@right - @left)
   loop {
     invariant @fits(window) and budget.units <= old budget.units
+    invariant if budget.units == old budget.units { self == old self } else { @span.is_empty() }
     invariant covers_steps(old budget.units - budget.units + (old self).prepaid() - @prepaid())
     invariant @after(budget.units, rule) == (old self).after(old budget.units, rule)
     invariant every y in 0..window.height {
@@ -96,6 +99,8 @@ pub spec fn Fill.work_left(self, window: Window) -> Int {
 
 pub spec fn Fill.prepaid(self) -> Int { @span.prepaid() }
 
+pub spec fn Fill.next_row(self) -> NextRow { NextRow.of(@span, @span.size(), @right - @left) }
+
 // Where drawing stops: what's left of the shape and of the budget, and whether it has finished.
 pub spec fn Fill.after(self, budget: Size, rule: RowRule) -> (Fill, Size, Bool) {
   claim result.1 <= budget
@@ -103,7 +108,8 @@ pub spec fn Fill.after(self, budget: Size, rule: RowRule) -> (Fill, Size, Bool) 
 
   (span, rest) = @span.after(budget)
   is_done = span.is_empty() and @top >= @bottom
-  if is_done or not span.is_empty() or rest < rule.units_to_start(@right - @left) {
+  needed = rule.units_to_start(max(@right - @left, 0))
+  if is_done or not span.is_empty() or rest < needed {
     return (Fill { ..self, span }, rest, is_done)
   }
 

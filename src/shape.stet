@@ -6,11 +6,11 @@ import ./fill { Fill }
 import ./line { Line }
 import ./meaning { drawn, refusal, same_source }
 import ./picture { Picture, picture_ignores_other_words }
-import ./row_rule { RowRule }
+import ./row_rule { NextRow, RowRule }
 import ./stamp { Stamp }
 import ./triangle { Triangle }
 import ./window { Window, pixels_ignore_outside }
-import ./work { changes_at_most, command_cost, covers_steps, max_shape_cost, sampled_pixel_cost }
+import ./work { changes_at_most, covers_steps, max_shape_cost, row_cost, sampled_pixel_cost }
 
 pub type Shape = fill(Fill) | line(Line) | triangle(Triangle) | blit(Blit) | stamp(Stamp)
 
@@ -110,7 +110,14 @@ pub fn Shape.draw(
   claim @work_left(window) + (old budget.units - budget.units) <= (old self).work_left(window)
   claim changes_at_most(old budget.units - budget.units, old pixels, pixels)
   claim covers_steps(old budget.units - budget.units + (old self).prepaid())
-  claim result or budget.units < command_cost
+  claim result
+    or rule.allows_pause(
+      (old self).next_row(window),
+      old budget.units,
+      @next_row(window),
+      budget.units,
+    )
+
   claim (self, budget.units, result) == (old self).after(window, old budget.units, rule)
   claim @final_screen(window, pixels, data) == (old self).final_screen(window, old pixels, data)
   claim if result { @final_screen(window, pixels, data) == pixels }
@@ -173,6 +180,22 @@ pub spec fn Shape.prepaid(self) -> Int {
     :triangle(triangle) => triangle.prepaid()
     :blit(blit) => blit.prepaid()
     :stamp(stamp) => stamp.prepaid()
+  }
+}
+
+// A line has no rows.
+pub spec fn Shape.next_row(self, window: Window) -> NextRow {
+  claim if @fits(window) {
+    pixel_cost = if self is :stamp(_) { sampled_pixel_cost } else { 1 }
+    result.price <= row_cost + window.width * pixel_cost
+  }
+
+  match self {
+    :fill(fill) => fill.next_row()
+    :line(_) => NextRow {}
+    :triangle(triangle) => triangle.next_row(window)
+    :blit(blit) => blit.next_row()
+    :stamp(stamp) => stamp.next_row()
   }
 }
 

@@ -4,7 +4,7 @@ import ./budget { Budget }
 import ./commands { Color }
 import ./meaning { rect_covers }
 import ./picture { Picture }
-import ./row_rule { RowRule }
+import ./row_rule { NextRow, RowRule }
 import ./span { Span }
 import ./window { Extent, Window }
 import ./work { changes_at_most, cost_of_rows, covers_steps, row_cost, sampled_pixel_cost }
@@ -54,7 +54,9 @@ pub fn Stamp.draw(
   claim @work_left(window) + (old budget.units - budget.units) <= (old self).work_left(window)
   claim changes_at_most(old budget.units - budget.units, old pixels, pixels)
   claim covers_steps(old budget.units - budget.units + (old self).prepaid())
-  claim result or budget.units < row_cost
+  claim result
+    or rule.allows_pause((old self).next_row(), old budget.units, @next_row(), budget.units)
+
   claim (self, budget.units, result) == (old self).after(old budget.units, rule)
   claim every y in 0..window.height {
     every x in 0..window.width {
@@ -68,6 +70,7 @@ pub fn Stamp.draw(
   needed = rule.units_to_start(@picture.cost_of(@right - @left))
   loop {
     invariant @fits(window) and budget.units <= old budget.units
+    invariant if budget.units == old budget.units { self == old self } else { @span.is_empty() }
     invariant covers_steps(old budget.units - budget.units + (old self).prepaid() - @prepaid())
     invariant @after(budget.units, rule) == (old self).after(old budget.units, rule)
     invariant every y in 0..window.height {
@@ -111,6 +114,11 @@ pub spec fn Stamp.work_left(self, window: Window) -> Int {
 
 pub spec fn Stamp.prepaid(self) -> Int { @span.prepaid() }
 
+pub spec fn Stamp.next_row(self) -> NextRow {
+  pixel_cost = @picture.cost_of(1)
+  NextRow.of(@span, @span.size() * pixel_cost, (@right - @left) * pixel_cost)
+}
+
 // Where drawing stops: what's left of the shape and of the budget, and whether it has finished.
 pub spec fn Stamp.after(self, budget: Size, rule: RowRule) -> (Stamp, Size, Bool) {
   claim result.1 <= budget
@@ -119,9 +127,8 @@ pub spec fn Stamp.after(self, budget: Size, rule: RowRule) -> (Stamp, Size, Bool
   count = min(max(@span.size(), 0), @picture.pixels_for(budget))
   (span, rest) = (Span { ..@span, left: @span.left + count }, budget - @picture.cost_of(count))
   is_done = span.is_empty() and @top >= @bottom
-  if is_done
-      or not span.is_empty()
-      or rest < rule.units_to_start(@picture.cost_of(@right - @left)) {
+  needed = rule.units_to_start(@picture.cost_of(max(@right - @left, 0)))
+  if is_done or not span.is_empty() or rest < needed {
     return (Stamp { ..self, span }, rest, is_done)
   }
 

@@ -6,7 +6,7 @@ import ./budget { Budget }
 import ./commands { Color, Point }
 import ./edge { Edge, Track, stays_exact }
 import ./meaning { passes_left, triangle_covers }
-import ./row_rule { RowRule }
+import ./row_rule { NextRow, RowRule }
 import ./span { Span }
 import ./window { Extent, Window }
 import ./work { changes_at_most, cost_of_rows, covers_steps, row_cost }
@@ -99,7 +99,14 @@ pub simd fn Triangle.draw(
   claim @work_left(window) + (old budget.units - budget.units) <= (old self).work_left(window)
   claim changes_at_most(old budget.units - budget.units, old pixels, pixels)
   claim covers_steps(old budget.units - budget.units + (old self).prepaid())
-  claim result or budget.units < row_cost
+  claim result
+    or rule.allows_pause(
+      (old self).next_row(window),
+      old budget.units,
+      @next_row(window),
+      budget.units,
+    )
+
   claim (self, budget.units, result) == (old self).after(window, old budget.units, rule)
   claim every y in 0..window.height {
     every x in 0..window.width {
@@ -112,6 +119,7 @@ pub simd fn Triangle.draw(
 
   loop {
     invariant @fits(window) and budget.units <= old budget.units
+    invariant if budget.units == old budget.units { self == old self } else { @span.is_empty() }
     invariant covers_steps(old budget.units - budget.units + (old self).prepaid() - @prepaid())
     invariant @after(window, budget.units, rule) == (old self).after(window, old budget.units, rule)
     invariant every y in 0..window.height {
@@ -123,7 +131,7 @@ pub simd fn Triangle.draw(
 
     if @span.is_empty() {
       if @top == @bottom { return true }
-      row = @next_row(window)
+      row = @top_row(window)
       if budget.units < rule.units_to_start(row.right - row.left) { return false }
       budget.spend(row_cost)
       if @top == @middle { @short = @lower }
@@ -139,7 +147,7 @@ pub simd fn Triangle.draw(
 }
 
 // The visible part of the first row that hasn't been started.
-inline fn Triangle.next_row(self, window: Window) -> Span {
+inline fn Triangle.top_row(self, window: Window) -> Span {
   short = if @top == @middle { @lower.position } else { @short.position }
   (one, other) = (window.clip_x(@long.position), window.clip_x(short))
   Span { y: @top, left: min(one, other), right: max(one, other) }
@@ -163,6 +171,10 @@ pub spec fn Triangle.work_left(self, window: Window) -> Int {
 }
 
 pub spec fn Triangle.prepaid(self) -> Int { @span.prepaid() }
+
+pub spec fn Triangle.next_row(self, window: Window) -> NextRow {
+  NextRow.of(@span, @span.size(), @top_row(window).size())
+}
 
 // Where drawing stops: what's left of the shape and of the budget, and whether it has finished.
 pub spec fn Triangle.after(
