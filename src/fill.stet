@@ -63,6 +63,8 @@ pub simd fn Fill.draw(
   needed = rule.units_to_start(@right - @left)
   loop {
     invariant @fits(window) and budget.units <= old budget.units
+
+    // Each pass but the first begins between rows, with something spent.
     invariant if budget.units == old budget.units { self == old self } else { @span.is_empty() }
     invariant covers_steps(old budget.units - budget.units + (old self).prepaid() - @prepaid())
     invariant @after(budget.units, rule) == (old self).after(old budget.units, rule)

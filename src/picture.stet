@@ -81,6 +81,8 @@ pub inline fn Picture.paint(self, edit run: [Color], data: [u32], x: Int, y: Int
   match @ink {
     :words => for k in 0..run.size {
       invariant scan.is_at(first + k, @source.width, @area.width)
+
+      // The first k pixels are drawn, and the rest are as they were.
       invariant @has_painted(k, old run, run, data, x, y)
 
       // This step makes the proof quick and steady.
@@ -91,6 +93,8 @@ pub inline fn Picture.paint(self, edit run: [Color], data: [u32], x: Int, y: Int
     }
     :bits(color, background) => for k in 0..run.size {
       invariant scan.is_at(first + k, @source.width, @area.width)
+
+      // The first k pixels are drawn, and the rest are as they were.
       invariant @has_painted(k, old run, run, data, x, y)
 
       prove element_under(@source, @area, x + k, y) == element(@source, scan.column, row)

@@ -70,9 +70,13 @@ pub fn Stamp.draw(
   needed = rule.units_to_start(@picture.cost_of(@right - @left))
   loop {
     invariant @fits(window) and budget.units <= old budget.units
+
+    // Each pass but the first begins between rows, with something spent.
     invariant if budget.units == old budget.units { self == old self } else { @span.is_empty() }
     invariant covers_steps(old budget.units - budget.units + (old self).prepaid() - @prepaid())
     invariant @after(budget.units, rule) == (old self).after(old budget.units, rule)
+
+    // Each pixel is still headed for the same color, and is untouched until it's drawn.
     invariant every y in 0..window.height {
       every x in 0..window.width {
         @outcome(window, pixels, data, x, y) == (old self).outcome(window, old pixels, data, x, y)

@@ -119,6 +119,8 @@ pub simd fn Triangle.draw(
 
   loop {
     invariant @fits(window) and budget.units <= old budget.units
+
+    // Each pass but the first begins between rows, with something spent.
     invariant if budget.units == old budget.units { self == old self } else { @span.is_empty() }
     invariant covers_steps(old budget.units - budget.units + (old self).prepaid() - @prepaid())
     invariant @after(window, budget.units, rule) == (old self).after(window, old budget.units, rule)
