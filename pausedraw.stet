@@ -54,6 +54,7 @@ pub type Job {
 }
   claim if @shape is some(shape) { shape.fits(@window) and @completed < 1 << 56 }
 
+// With whole_rows, it only splits a row that costs more than a call's whole allowance.
 pub fn Job.new(window: Window, whole_rows: Bool = false) -> Job {
   claim result.window == window and result.whole_rows == whole_rows and result.completed == 0
 
