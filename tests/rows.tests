@@ -77,6 +77,25 @@ test "each call of any scene matches a job that takes one step at a time" (
   expect_plain_job(commands_for(steps), turns, whole_rows: each(false, true))
 }
 
+// Generated allowances seldom land on a row's exact price.
+test "each kind of row matches that job at every allowance" {
+  at = Spot { x: 30, y: 0 }
+  step: Step = each(
+    :fill(at, 100, 3),
+    :triangle(at, Spot { x: 120, y: 1 }, Spot { x: -20, y: 4 }),
+    :copy(60, 2, Spot { x: 50, y: 0 }),
+    :image(at, 60, 3),
+    :stretched_image(at, 15, 3),
+    :stencil(at, 15, 3, none),
+  )
+
+  whole_rows = each(false, true)
+  for allowance in 0..=250 {
+    turns = [64, allowance, allowance].map(n => Turn { allowance: n, has_data: true, seed: 1 })
+    expect_plain_job(commands_for([step]), turns, whole_rows)
+  }
+}
+
 test "whole rows end with the model's pixels and price, however small the allowance" (
   steps: List<Step>,
   allowance: Allowance,
