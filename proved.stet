@@ -59,6 +59,31 @@ fn is_outside(window: Window, index: Size) -> Bool {
   x < 0 or x >= window.width or y < 0 or y >= window.height
 }
 
+// A server can always move a window and give the client its next turn, whatever the list and the
+// data have become since the last one.
+pub fn move_and_run(
+  edit job: Job,
+  window: Window,
+  commands: [Command],
+  edit pixels: [Color],
+  data: [u32],
+) {
+  require pixels.size >= job.window.screen_size(), pixels.size >= window.screen_size()
+  claim job.window == window
+  claim terminates
+  claim never panics
+
+  loop {
+    decreases job.work_left(0)
+
+    if job.run([], edit pixels, min_allowance, data).status is not :paused { break }
+  }
+
+  rest = commands[job.completed..]
+  job = Job.new(window, job.whole_rows)
+  _ = job.run(rest, edit pixels, min_allowance, data)
+}
+
 // A client whose window doesn't overlap ours is one of those others.
 pub fn run_neighbor(
   ours: Window,

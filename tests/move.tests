@@ -1,6 +1,7 @@
 // Moving and resizing a window while its client is drawing.
-import pausedraw { Color, Command, Job, Report, Window }
-import ./helpers { point, rect }
+import pausedraw { Color, Command, Job, Rect, Report, Window }
+import ./helpers { new_job, new_screen, point, rect, screen_height, screen_width, source }
+import ./plain { PlainJob }
 
 // A server's side of one client, as NOTES.md describes it. The job draws the list from first on.
 type Server { job: Job, first: Size = 0 }
@@ -55,4 +56,56 @@ test "a half-done copy ends in the old window, and the rest of the list goes in 
   expect job.move_to(Window.new(2, 4, rect(1, 0, 1, 4)), edit pixels, 500) == moved(17)
   expect job.run(commands, edit pixels, 500) == Report { status: :finished, spent: 196 - 98 - 17 }
   expect pixels == [1, 9, 1, 6, 2, 7, 3, 8]
+}
+
+type Offset = Int where 0 <= it <= 6
+type Side = Int where 3 <= it <= 8
+type Count = Int where 0 <= it <= 6
+
+// A window in which all of the commands below are valid.
+data Frame { x: Offset, y: Offset, width: Side, height: Side }
+
+fn Frame.area(self) -> Rect { rect(@x, @y, @width, @height) }
+
+const every_kind: List<Command> = [
+  :image(source(0, 2, 2, 2), rect(0, 0, 5, 4)),
+  :copy(rect(0, 0, 3, 3), point(1, 1)),
+  :stencil(source(0, 3, 3, 3), rect(1, 0, 6, 2), 1, none),
+  :line(point(0, 7), point(7, 0), 2),
+  :fill(rect(2, 1, 9, 2), 3),
+  :triangle(point(0, 0), point(4, 1), point(1, 9), 4),
+]
+
+// The client has cut or restored its list and its data, and the server may try to move its window.
+data Turn { list_size: Count, data_size: Count, seed: u32, allowance: u8, move: Frame? }
+
+test "each move and each turn matches a plain job, however the list and the data change" (
+  start: Frame,
+  turns: List<Turn>,
+  whole_rows: Bool,
+) {
+  var job = Server { job: new_job(start.area(), whole_rows) }, pixels = new_screen()
+  var plain = PlainJob { pixels: new_screen(), screen_width, window: start.area(), whole_rows }
+  for turn in turns {
+    data = List.filled_by(turn.data_size, i => u32.wrap((Int(turn.seed) + i) * 0x3779b1))
+
+    // The plain job doesn't keep the commands that it has started, so its list always has them.
+    started = plain.completed + Int(plain.steps_taken > 0)
+    if turn.move is some(frame) {
+      window = Window.new(screen_width, screen_height, frame.area())
+      report = plain.run(every_kind[..started], turn.allowance, data)
+      has_moved = report.status is not :paused
+      if has_moved {
+        plain = PlainJob { ..plain, window: frame.area(), steps_taken: 0 }
+      }
+
+      expect job.move_to(window, edit pixels, turn.allowance, data)
+        == MoveReport { has_moved, spent: report.spent }
+    } else {
+      expect job.run(every_kind[..turn.list_size], edit pixels, turn.allowance, data)
+        == plain.run(every_kind[..max(turn.list_size, started)], turn.allowance, data)
+    }
+
+    expect pixels == plain.pixels
+  }
 }
