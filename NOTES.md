@@ -9,16 +9,15 @@
 3. With the data unchanged, pausing anywhere gives the same final pixels, for the same total of units, as running straight through, with or without whole rows, whatever other clients draw outside the rectangle meanwhile.
 4. A client never changes a pixel outside its rectangle.
 5. A client never sees a pixel from outside its rectangle, whether in its own pixels, a report or its saved job.
-6. No list of commands, and no data or change to it, can crash the server, or make it allocate memory.
+6. No list of commands or data, and no change to either, can crash or hang a server that follows README.md, or make it allocate memory. That includes a server that moves or resizes a window.
 7. A shape covers exactly the pixels that its geometry says, however much of it is clipped, and a copy delivers its source as it was. A pixel of an image or a stencil takes the element under its center, from the data of the call that draws it.
 8. Every valid command is accepted, and a job never gets past an invalid one.
 9. The saved record holds no pointers, and has a fixed size of at most 256 bytes.
 10. A command reads only the words that hold its source, and never changes the data. No report or saved job depends on what those words contain.
-11. If a call's data doesn't hold the whole source of a half-drawn command, the call is refused, and draws nothing and spends nothing. The job keeps its place.
+11. If a call's data doesn't hold the whole source of a half-drawn command, the call is refused, and draws nothing and spends nothing. The job keeps its place, unless its window is moved.
 12. A job with whole rows draws a row of a fill, a triangle, a copy, an image or a stencil if what's left of the allowance pays for all of it. Otherwise it pauses before the row, and pays nothing toward it. The one exception is a call with at least the minimum allowance that hasn't spent anything yet, which draws as much of the row as it can.
 
 ## Other rules
-- A job keeps its window for life. To move or resize a window, first run the job on an empty list, with the client's data, until it no longer reports `:paused`. That ends a half-drawn command and starts no other. Then start a new job on the commands from `completed` on. Without the first step, a half-done overlapping copy would begin again from a source that it has partly overwritten. An image or a stencil whose data has gone is refused there, and it's safe for the new job to draw it again from its start.
 - Once a row has been split, each call draws as much of the rest as it can pay for, even with whole rows and less than the minimum allowance.
 - Commands may be added to the end of the list between calls, even after the job has finished.
 - A command is read once, when it's started. Changing it afterward doesn't affect what's drawn, or how much data it needs.

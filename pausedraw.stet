@@ -38,6 +38,9 @@ pub type Status = finished | paused | refused(Problem)
 // What one call did. spent is in work units.
 pub data Report { status: Status, spent: Size }
 
+// What one call of Job.move_to did.
+pub data MoveReport { has_moved: Bool, spent: Size }
+
 // How far one client's list has been drawn. This is all of the saved state. It has a fixed size and
 // holds no pointers, so it can be copied or dropped at any pause.
 pub type Job {
@@ -159,6 +162,48 @@ pub inline fn Job.run(
   var budget = Budget.new(allowance)
   status = @advance(commands, edit pixels, edit budget, data)
   Report { status, spent: allowance - budget.units }
+}
+
+// Moves or resizes the window. A half-drawn command has to end in the old window first, so call
+// this in place of run until it has moved. Then go on calling run with the client's whole list.
+pub fn Job.move_to(
+  edit self,
+  window: Window,
+  edit pixels: [Color],
+  allowance: Size,
+  data: [u32] = [],
+) -> MoveReport {
+  require pixels.size >= @window.screen_size()
+  claim @window == if result.has_moved { window } else { old @window }
+  claim @whole_rows == old @whole_rows
+
+  // It keeps to its allowance and to the old window, and with the minimum it gets closer to moving.
+  claim differences(old pixels, pixels) <= result.spent <= allowance
+  claim (old @window).same_outside(old pixels, pixels)
+  claim result.has_moved or allowance < min_allowance or @work_left(0) < (old self).work_left(0)
+
+  // It draws the rest of the half-drawn command, and nothing else.
+  spec meant = (old self).final_screen([], old pixels, data)
+  claim meant == if result.has_moved { pixels } else { @final_screen([], pixels, data) }
+
+  // No command is skipped or drawn twice, apart from a picture whose data has gone. That can't be
+  // finished, so it's left to start again in the new window.
+  claim @next_unread()
+    == if (old self).is_outside_data(data.size) { old @completed } else { (old self).next_unread() }
+  claim if result.has_moved { @completed == @next_unread() }
+
+  claim terminates
+  claim never allocates
+  claim never frees
+
+  // An empty list starts no other command.
+  report = @run([], edit pixels, allowance, data)
+  has_moved = report.status is not :paused
+  if has_moved {
+    self = Job { window, whole_rows: @whole_rows, completed: @completed }
+  }
+
+  MoveReport { has_moved, spent: report.spent }
 }
 
 inline fn Job.advance(

@@ -76,12 +76,10 @@ pub fn move_and_run(
   loop {
     decreases job.work_left(0)
 
-    if job.run([], edit pixels, min_allowance, data).status is not :paused { break }
+    if job.move_to(window, edit pixels, min_allowance, data).has_moved { break }
   }
 
-  rest = commands[job.completed..]
-  job = Job.new(window, job.whole_rows)
-  _ = job.run(rest, edit pixels, min_allowance, data)
+  _ = job.run(commands, edit pixels, min_allowance, data)
 }
 
 // A client whose window doesn't overlap ours is one of those others.

@@ -1,43 +1,12 @@
 // Moving and resizing a window while its client is drawing.
-import pausedraw { Color, Command, Job, Rect, Report, Window }
+import pausedraw { Color, Command, Job, MoveReport, Rect, Report, Window }
 import ./helpers { new_job, new_screen, point, rect, screen_height, screen_width, source }
 import ./plain { PlainJob }
-
-// A server's side of one client, as NOTES.md describes it. The job draws the list from first on.
-type Server { job: Job, first: Size = 0 }
-
-fn Server.run(
-  edit self,
-  commands: [Command],
-  edit pixels: [Color],
-  allowance: Size,
-  data: [u32] = [],
-) -> Report {
-  @job.run(commands[@first..], edit pixels, allowance, data)
-}
-
-data MoveReport { has_moved: Bool, spent: Size }
-
-fn Server.move_to(
-  edit self,
-  window: Window,
-  edit pixels: [Color],
-  allowance: Size,
-  data: [u32] = [],
-) -> MoveReport {
-  report = @job.run([], edit pixels, allowance, data)
-  has_moved = report.status is not :paused
-  if has_moved {
-    self = Server { job: Job.new(window, @job.whole_rows), first: @first + @job.completed }
-  }
-
-  MoveReport { has_moved, spent: report.spent }
-}
 
 fn moved(spent: Size) -> MoveReport { MoveReport { has_moved: true, spent } }
 
 test "a window moves although the client has cut its list short" {
-  var job = Server { job: Job.new(Window.new(4, 2, rect(0, 0, 2, 2))) }
+  var job = Job.new(Window.new(4, 2, rect(0, 0, 2, 2)))
   var pixels = List.filled(8, Color(0))
   commands: List<Command> = [:fill(rect(0, 0, 2, 2), 1), :fill(rect(0, 0, 2, 2), 2)]
   expect job.run(commands, edit pixels, 500).status == :finished
@@ -48,7 +17,7 @@ test "a window moves although the client has cut its list short" {
 }
 
 test "a half-done copy ends in the old window, and the rest of the list goes in the new one" {
-  var job = Server { job: Job.new(Window.new(2, 4, rect(0, 0, 1, 4))) }
+  var job = Job.new(Window.new(2, 4, rect(0, 0, 1, 4)))
   var pixels: List<Color> = [1, 5, 2, 6, 3, 7, 4, 8]
   commands: List<Command> = [:copy(rect(0, 0, 1, 3), point(0, 1)), :fill(rect(0, 0, 1, 1), 9)]
   expect job.run(commands, edit pixels, 98) == Report { status: :paused, spent: 98 }
@@ -56,6 +25,19 @@ test "a half-done copy ends in the old window, and the rest of the list goes in 
   expect job.move_to(Window.new(2, 4, rect(1, 0, 1, 4)), edit pixels, 500) == moved(17)
   expect job.run(commands, edit pixels, 500) == Report { status: :finished, spent: 196 - 98 - 17 }
   expect pixels == [1, 9, 1, 6, 2, 7, 3, 8]
+}
+
+test "a picture whose data has gone doesn't hold up a move, and starts again in the new window" {
+  var job = Job.new(Window.new(4, 1, rect(0, 0, 2, 1))), pixels = List.filled(4, Color(0))
+  commands = [Command.image(source(0, 2, 2, 1), rect(0, 0, 2, 1))]
+  expect job.run(commands, edit pixels, 81, [1, 2]).status == :paused
+
+  window = Window.new(4, 1, rect(2, 0, 2, 1))
+  expect job.move_to(window, edit pixels, 0, [1, 2]) == MoveReport { has_moved: false, spent: 0 }
+  expect job.move_to(window, edit pixels, 0, [1]) == moved(0)
+  expect job.run(commands, edit pixels, 500, [1]).status == :refused(:outside_data)
+  expect job.run(commands, edit pixels, 500, [3, 4]) == Report { status: :finished, spent: 82 }
+  expect pixels == [1, 0, 3, 4]
 }
 
 type Offset = Int where 0 <= it <= 6
@@ -84,7 +66,7 @@ test "each move and each turn matches a plain job, however the list and the data
   turns: List<Turn>,
   whole_rows: Bool,
 ) {
-  var job = Server { job: new_job(start.area(), whole_rows) }, pixels = new_screen()
+  var job = new_job(start.area(), whole_rows), pixels = new_screen()
   var plain = PlainJob { pixels: new_screen(), screen_width, window: start.area(), whole_rows }
   for turn in turns {
     data = List.filled_by(turn.data_size, i => u32.wrap((Int(turn.seed) + i) * 0x3779b1))
