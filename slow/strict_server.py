@@ -10,6 +10,7 @@ import subprocess
 import sys
 import tempfile
 
+# It calls each of the package's functions, since a `must` line covers just what's reached.
 SERVER = """
 import gfx/pausedraw { Color, Job, Rect, Window }
 
@@ -18,9 +19,13 @@ fn main() {
   var job = Job.new(Window.new(4, 4, area)), pixels = List.filled(16, Color(0))
   report = job.run([:fill(area, 1)], edit pixels, 500)
   Console.print("{report.status} for {report.spent}")
+  if report.status is :refused(problem) { Console.print("{problem}") }
+
+  move = job.move_to(Window.new(4, 4, Rect { ..area, width: 2 }), edit pixels, 500)
+  Console.print("moved: {move.has_moved}")
 }
 """
-OUTPUT = "finished for 144\n"
+OUTPUT = "finished for 144\nmoved: true\n"
 
 
 def run(*command):
