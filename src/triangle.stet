@@ -118,6 +118,7 @@ pub simd fn Triangle.draw(
   }
 
   loop {
+    decreases (@bottom - @top, Int(not @span.is_empty()))
     invariant @fits(window) and budget.units <= old budget.units
 
     // Each pass but the first begins between rows, with something spent.
