@@ -16,6 +16,7 @@
 10. A command reads only the words that hold its source, and never changes the data. No report or saved job depends on what those words contain.
 11. If a call's data doesn't hold the whole source of a half-drawn command, the call is refused, and draws nothing and spends nothing. The job keeps its place, unless its window is moved.
 12. A job with whole rows draws a row of a fill, a triangle, a copy, an image or a stencil if what's left of the allowance pays for all of it. Otherwise it pauses before the row, and pays nothing toward it. The one exception is a call with at least the minimum allowance that hasn't spent anything yet, which draws as much of the row as it can.
+13. A server that adds the package can be released with `must not panic` and `must terminate`.
 
 ## Other rules
 - Once a row has been split, each call draws as much of the rest as it can pay for, even with whole rows and less than the minimum allowance.

@@ -4,6 +4,10 @@
 pub module
 
 // This covers the modules in src/ too, so no list of commands can crash the server.
+//
+// For a server to say this too, each `proved require` and the claim on Job may only call spec
+// functions, at any depth. An importer doesn't know that an ordinary function returns, so it won't
+// rest a guard on a condition that calls one. slow/strict_server.py checks that.
 must not panic
 
 import ./src/budget { Budget }
@@ -213,7 +217,7 @@ inline fn Job.advance(
   edit budget: Budget,
   data: [u32],
 ) -> Status {
-  proved require pixels.size >= @window.screen_size()
+  proved require @window.has_screen(pixels)
   claim @window == old @window and @window.same_outside(old pixels, pixels)
   claim every secret: Color {
     if (old self).lacks(commands, old pixels, secret, data) {

@@ -4,7 +4,7 @@
 // copy starts at the side that it's moving toward, and each pixel is read before it's overwritten.
 import ./budget { Budget }
 import ./commands { Color, Point, Rect }
-import ./meaning { copied_from }
+import ./meaning { copied_from, refusal }
 import ./row_rule { NextRow, RowRule }
 import ./span { Span }
 import ./window { Extent, Window }
@@ -26,7 +26,7 @@ pub type Blit {
 
 // Returns none if nothing of the destination is visible.
 pub fn Blit.start(window: Window, source: Rect, to: Point) -> Blit? {
-  proved require source.is_empty() or source.is_within(window.width, window.height)
+  proved require refusal(:copy(source, to), window.width, window.height, 0) is none
   claim if result is some(blit) { blit.fits(window) }
   claim every y in 0..window.height {
     every x in 0..window.width {
@@ -57,7 +57,7 @@ pub fn Blit.draw(
   edit budget: Budget,
   rule: RowRule,
 ) -> Bool {
-  proved require @fits(window) and pixels.size >= window.screen_size()
+  proved require @fits(window) and window.has_screen(pixels)
   claim @fits(window) and budget.units <= old budget.units
   claim window.same_outside(old pixels, pixels)
   claim window.gains_only(none, old pixels, pixels)
@@ -120,7 +120,7 @@ pub spec fn Blit.fits(self, window: Window) -> Bool {
     and @right - @dx <= window.width
     and 0 <= @top - @dy
     and @bottom - @dy <= window.height
-    and (@span.is_empty()
+    and (@span.size() == 0
       or (@left <= @span.left
         and @span.right <= @right
         and 0 <= @span.y - @dy < window.height

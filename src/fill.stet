@@ -40,7 +40,7 @@ pub simd fn Fill.draw(
   edit budget: Budget,
   rule: RowRule,
 ) -> Bool {
-  proved require @fits(window) and pixels.size >= window.screen_size()
+  proved require @fits(window) and window.has_screen(pixels)
   claim @fits(window) and budget.units <= old budget.units
   claim window.same_outside(old pixels, pixels)
   claim @color == old @color and window.gains_only(@color, old pixels, pixels)
@@ -92,7 +92,7 @@ pub spec fn Fill.fits(self, window: Window) -> Bool {
   @left < @right <= window.width
     and @top <= @bottom <= window.height
     and @span.fits(window)
-    and (@span.is_empty() or @span.y < @top)
+    and (@span.size() == 0 or @span.y < @top)
 }
 
 pub spec fn Fill.work_left(self, window: Window) -> Int {

@@ -117,7 +117,7 @@ fn steps_to_enter(origin: i32, size: Extent, shift: Shift, length: Shift, bias: 
 
 // Draws as much as the budget pays for, and returns whether it finished.
 pub fn Line.draw(edit self, window: Window, edit pixels: [Color], edit budget: Budget) -> Bool {
-  proved require @fits(window) and pixels.size >= window.screen_size()
+  proved require @fits(window) and window.has_screen(pixels)
   claim @fits(window) and budget.units <= old budget.units
   claim window.same_outside(old pixels, pixels)
   claim @color == old @color and window.gains_only(@color, old pixels, pixels)

@@ -67,7 +67,7 @@ pub fn Picture.pixels_for(self, units: Size) -> Size {
 
 // Draws on a run of the window's pixels, which starts at (x, y).
 pub inline fn Picture.paint(self, edit run: [Color], data: [u32], x: Int, y: Int) {
-  proved require @has_run(x, y, run.size) and @is_within(data.size)
+  proved require @has_run(x, y, run.size) and @has_source(data.size)
   claim @has_painted(run.size, old run, run, data, x, y)
 
   row = under_center(y - @area.y, @source.height, @area.height)
@@ -138,12 +138,21 @@ fn row_start(source: Source, row: Int) -> Int {
   source.start + row * source.stride
 }
 
+pub spec fn Picture.has_pixels(self) -> Bool {
+  min(@source.width, @source.height) > 0 and min(@area.width, @area.height) > 0
+}
+
 // Whether it covers (x, y), and count pixels from there on.
 pub spec fn Picture.has_run(self, x: Int, y: Int, count: Int) -> Bool {
-  not @is_empty()
-    and @area.x <= x < @area.right()
-    and x + count <= @area.right()
-    and @area.y <= y < @area.bottom()
+  @has_pixels()
+    and @area.x <= x < @area.x + @area.width
+    and x + count <= @area.x + @area.width
+    and @area.y <= y < @area.y + @area.height
+}
+
+// Whether data of this many words holds the whole source.
+pub spec fn Picture.has_source(self, data_size: Int) -> Bool {
+  source_is_within(@source, if @ink is :words { data_size } else { 32 * data_size })
 }
 
 // The color that it gives a pixel of the window, or none if it leaves that pixel alone.

@@ -34,7 +34,7 @@ pub fn problem_with(command: Command, window: Window, data_size: Size) -> Proble
 
 // Takes a command that has no problem, given enough data. Returns none if there's nothing to draw.
 pub fn Shape.start(command: Command, window: Window) -> Shape? {
-  proved require problem_with(command, window, 0) is none | some(:outside_data)
+  proved require refusal(command, window.width, window.height, 0) is none | some(:outside_data)
   claim if result is some(shape) { shape.fits(window) and shape.prepaid() == 0 }
   claim if result is some(shape) {
     every color: Color {
@@ -95,8 +95,8 @@ pub fn Shape.draw(
   rule: RowRule,
   data: [u32],
 ) -> Bool {
-  proved require @fits(window) and pixels.size >= window.screen_size()
-  proved require not @is_outside_data(data.size)
+  proved require @fits(window) and window.has_screen(pixels)
+  proved require if self is :stamp(stamp) { stamp.picture.has_source(data.size) }
   claim @fits(window) and budget.units <= old budget.units
   claim window.same_outside(old pixels, pixels)
   claim every color: Color {

@@ -16,7 +16,7 @@ pub inline fn Span.paint(
   color: Color,
   edit budget: Budget,
 ) {
-  proved require @fits(window) and pixels.size >= window.screen_size()
+  proved require @fits(window) and window.has_screen(pixels)
 
   count = min(@right - @left, budget.units)
   window.fill_run(edit pixels, edit budget, @left, @y, count, color)

@@ -46,8 +46,8 @@ pub fn Stamp.draw(
   rule: RowRule,
   data: [u32],
 ) -> Bool {
-  proved require @fits(window) and pixels.size >= window.screen_size()
-  proved require @picture.is_within(data.size)
+  proved require @fits(window) and window.has_screen(pixels)
+  proved require @picture.has_source(data.size)
   claim @fits(window) and budget.units <= old budget.units
   claim window.same_outside(old pixels, pixels)
   claim @picture == old @picture and window.gains_only_from(@picture, data, old pixels, pixels)
@@ -103,12 +103,13 @@ pub fn Stamp.draw(
 
 // Whether all that's left is within both the window and the picture.
 pub spec fn Stamp.fits(self, window: Window) -> Bool {
-  not @picture.is_empty()
-    and @picture.area.x <= @left < @right <= min(window.width, @picture.area.right())
-    and @picture.area.y <= @top <= @bottom <= min(window.height, @picture.area.bottom())
+  area = @picture.area
+  @picture.has_pixels()
+    and area.x <= @left < @right <= min(window.width, area.x + area.width)
+    and area.y <= @top <= @bottom <= min(window.height, area.y + area.height)
     and @span.fits(window)
-    and (@span.is_empty()
-      or (@left <= @span.left and @span.right <= @right and @picture.area.y <= @span.y < @top))
+    and (@span.size() == 0
+      or (@left <= @span.left and @span.right <= @right and area.y <= @span.y < @top))
 }
 
 pub spec fn Stamp.work_left(self, window: Window) -> Int {

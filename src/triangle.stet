@@ -92,7 +92,7 @@ pub simd fn Triangle.draw(
   edit budget: Budget,
   rule: RowRule,
 ) -> Bool {
-  proved require @fits(window) and pixels.size >= window.screen_size()
+  proved require @fits(window) and window.has_screen(pixels)
   claim @fits(window) and budget.units <= old budget.units
   claim window.same_outside(old pixels, pixels)
   claim @color == old @color and window.gains_only(@color, old pixels, pixels)
@@ -160,7 +160,7 @@ pub spec fn Triangle.fits(self, window: Window) -> Bool {
   @top <= @bottom <= window.height
     and @middle <= @bottom
     and @span.fits(window)
-    and (@span.is_empty() or @span.y < @top)
+    and (@span.size() == 0 or @span.y < @top)
     and @long.can_take(@bottom - @top)
     and if @top <= @middle {
       @short.can_take(@middle - @top) and @lower.can_take(@bottom - @middle)

@@ -65,7 +65,7 @@ internal inline fn Window.set_pixel(
   y: Extent,
   color: Color,
 ) {
-  proved require @has_run(x, y, 1) and pixels.size >= @screen_size()
+  proved require @has_run(x, y, 1) and @has_screen(pixels)
   claim @same_outside(old pixels, pixels) and @gains_only(color, old pixels, pixels)
   claim changes_at_most(1, old pixels, pixels)
 
@@ -89,7 +89,7 @@ internal inline fn Window.fill_run(
   count: Extent,
   color: Color,
 ) {
-  proved require @has_run(x, y, count) and pixels.size >= @screen_size()
+  proved require @has_run(x, y, count) and @has_screen(pixels)
   proved require count <= budget.units
   claim budget.units == old budget.units - count
   claim @same_outside(old pixels, pixels) and @gains_only(color, old pixels, pixels)
@@ -145,7 +145,7 @@ internal inline fn Window.copy_run(
   count: Extent,
 ) {
   proved require @has_run(from_x, from_y, count) and @has_run(x, y, count)
-  proved require pixels.size >= @screen_size()
+  proved require @has_screen(pixels)
   proved require count <= budget.units
   claim budget.units == old budget.units - count
   claim @same_outside(old pixels, pixels) and @gains_only(none, old pixels, pixels)
@@ -179,9 +179,9 @@ internal inline fn Window.picture_run(
   picture: Picture,
   data: [u32],
 ) {
-  proved require @has_run(x, y, count) and pixels.size >= @screen_size()
-  proved require picture.has_run(x, y, count) and picture.is_within(data.size)
-  proved require picture.cost_of(count) <= budget.units
+  proved require @has_run(x, y, count) and @has_screen(pixels)
+  proved require picture.has_run(x, y, count) and picture.has_source(data.size)
+  require picture.cost_of(count) <= budget.units
   claim budget.units == old budget.units - picture.cost_of(count)
   claim budget.units <= old budget.units - count
   claim @same_outside(old pixels, pixels) and @gains_only_from(picture, data, old pixels, pixels)
@@ -211,6 +211,11 @@ fn Window.offset(self, x: Extent, y: Extent) -> Int {
   claim every i in result..result + (@width - x) { @owns(i) }
 
   (@top + y) * @screen_width + @left + x
+}
+
+// Whether there are enough pixels for the whole screen.
+pub spec fn Window.has_screen(self, pixels: [Color]) -> Bool {
+  pixels.size >= @screen_width * @screen_height
 }
 
 // Whether count pixels of row y, starting at column x, are all in the window.
