@@ -59,6 +59,32 @@ fn is_outside(window: Window, index: Size) -> Bool {
   x < 0 or x >= window.width or y < 0 or y >= window.height
 }
 
+// At every width, any allowance that's called enough for whole rows also gets through the list.
+pub fn draw_in_whole_rows(
+  window: Window,
+  commands: [Command],
+  edit pixels: [Color],
+  allowance: Size,
+  data: [u32],
+  has_sampled_pixels: Bool,
+) -> Job {
+  require pixels.size >= window.screen_size()
+  require allowance >= 16 + if has_sampled_pixels { 4 * window.width } else { window.width }
+  claim not is_accepted(commands, result.completed, window, data.size)
+  claim terminates
+
+  var job = Job.new(window, whole_rows: true)
+  loop {
+    invariant job.whole_rows and not job.is_outside_data(data.size)
+
+    // If the allowance has room for sampled pixels, it keeps any list's rows whole.
+    invariant if has_sampled_pixels { not job.is_mid_row() }
+    decreases job.work_left(commands.size)
+
+    if job.run(commands, edit pixels, allowance, data).status is not :paused { return job }
+  }
+}
+
 // A server can always move a window and give the client its next turn, whatever the list and the
 // data have become since the last one.
 pub fn move_and_run(
