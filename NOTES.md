@@ -1,11 +1,11 @@
 # Notes
 
 ## Open questions
-- Is it right to split a row that costs more than a call's whole allowance, in a job with whole rows? The ticket says to pause before any row that the call can't pay for, but then calls of 64 units would never draw a row of 100 pixels, against rule 2 and SPEC.md. So rule 2 wins, in just the calls that would otherwise break it (rule 12). The other way would be a minimum allowance that grows with the window's width.
+None.
 
 ## Rules that must always hold
 1. No call does more work than its allowance, whatever the numbers are, however long the list is and however the data changes.
-2. A call with at least the minimum allowance gets closer to the end of the list or reports a refusal, so every list ends.
+2. A call with at least the minimum allowance gets closer to the end of the list or reports a refusal, so every list ends. Any allowance that README.md calls enough for whole rows is at least the minimum.
 3. With the data unchanged, pausing anywhere gives the same final pixels, for the same total of units, as running straight through, with or without whole rows, whatever other clients draw outside the rectangle meanwhile.
 4. A client never changes a pixel outside its rectangle.
 5. A client never sees a pixel from outside its rectangle, whether in its own pixels, a report or its saved job.

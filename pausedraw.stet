@@ -37,6 +37,13 @@ pub const sampled_pixel_cost = work.sampled_pixel_cost
 // The price of the dearest step. A call with at least this allowance always makes progress.
 pub const min_allowance = command_cost
 
+// With at least this much in every call, a job with whole rows splits none, and gets through its
+// list. Sampled pixels are those of a stencil, or of an image that isn't as wide as its source.
+pub fn allowance_for_whole_rows(window: Window, has_sampled_pixels: Bool = true) -> Size {
+  pixel_cost = if has_sampled_pixels { sampled_pixel_cost } else { 1 }
+  max(min_allowance, row_cost + pixel_cost * window.width)
+}
+
 pub type Status = finished | paused | refused(Problem)
 
 // What one call did. spent is in work units.

@@ -1,5 +1,5 @@
 // Laws about several calls. This file is only here for its proofs, and callers can't import it.
-import ./pausedraw { Color, Command, Job, Window, min_allowance }
+import ./pausedraw { Color, Command, Job, Window, allowance_for_whole_rows, min_allowance }
 import ./src/call { stop_ignores_outside }
 import ./src/meaning { is_accepted, screen_after }
 
@@ -69,7 +69,7 @@ pub fn draw_in_whole_rows(
   has_sampled_pixels: Bool,
 ) -> Job {
   require pixels.size >= window.screen_size()
-  require allowance >= 16 + if has_sampled_pixels { 4 * window.width } else { window.width }
+  require allowance >= allowance_for_whole_rows(window, has_sampled_pixels)
   claim not is_accepted(commands, result.completed, window, data.size)
   claim terminates
 

@@ -12,7 +12,7 @@ import tempfile
 
 # It calls each of the package's functions, since a `must` line covers just what's reached.
 SERVER = """
-import gfx/pausedraw { Color, Job, Rect, Window }
+import gfx/pausedraw { Color, Job, Rect, Window, allowance_for_whole_rows }
 
 fn main() {
   area = Rect { x: 0, y: 0, width: 4, height: 4 }
@@ -21,7 +21,8 @@ fn main() {
   Console.print("{report.status} for {report.spent}")
   if report.status is :refused(problem) { Console.print("{problem}") }
 
-  move = job.move_to(Window.new(4, 4, Rect { ..area, width: 2 }), edit pixels, 500)
+  narrower = Window.new(4, 4, Rect { ..area, width: 2 })
+  move = job.move_to(narrower, edit pixels, allowance_for_whole_rows(job.window))
   Console.print("moved: {move.has_moved}")
 }
 """

@@ -1,10 +1,6 @@
 // The allowance that README.md gives for whole rows, where a row costs less than a command.
-import pausedraw { Color, Command, Job, Window }
+import pausedraw { Color, Command, Job, Window, allowance_for_whole_rows }
 import ./helpers { rect, source }
-
-fn allowance_for_whole_rows(window: Window, has_sampled_pixels: Bool = true) -> Size {
-  16 + if has_sampled_pixels { 4 * window.width } else { window.width }
-}
 
 fn whole_screen(width: Int, height: Int) -> Window {
   Window.new(width, height, rect(0, 0, width, height))
@@ -35,4 +31,12 @@ test "a narrow stencil is drawn a row at a time" {
   stencil = Command.stencil(source(0, 0, 1, 1), rect(0, 0, 8, 2), 1, none)
   expect spending(window, stencil, allowance, [1]) == [64, 48, 48]
   expect allowance == 64
+}
+
+test "the allowance is the dearest row's price, once that's over the minimum" {
+  widths: List<Int> = [0, 12, 13, 48, 49, 1920]
+  windows = widths.map(width => whole_screen(width, 1))
+  expect windows.map(window => allowance_for_whole_rows(window)) == [64, 64, 68, 208, 212, 7696]
+  expect windows.map(window => allowance_for_whole_rows(window, has_sampled_pixels: false))
+    == [64, 64, 64, 64, 65, 1936]
 }
