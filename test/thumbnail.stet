@@ -9,6 +9,8 @@ const shrink =
 
 // Returns how many calls it took.
 fn draw_thumbnail(edit job: Job, edit pixels: List<Color>) -> Int {
+  claim never allocates
+
   var calls = 1
   while job.run([shrink], edit pixels, min_allowance, data: pixels).status is :paused { calls += 1 }
   calls
