@@ -8,7 +8,7 @@ None.
 2. A call with at least the minimum allowance gets closer to the end of the list or reports a refusal, so every list ends. Any allowance that README.md calls enough for whole rows is at least the minimum.
 3. With the data unchanged, pausing anywhere gives the same final pixels, for the same total of units, as running straight through, with or without whole rows, whatever other clients draw outside the rectangle meanwhile.
 4. A client never changes a pixel outside its rectangle.
-5. A client never sees a pixel from outside its rectangle, whether in its own pixels, a report or its saved job.
+5. A client never sees a pixel from outside its rectangle, whether in its own pixels, a report or its saved job, unless the server puts that pixel in its data.
 6. No list of commands or data, and no change to either, can crash or hang a server that follows README.md, or make it allocate memory. That includes a server that moves or resizes a window.
 7. A shape covers exactly the pixels that its geometry says, however much of it is clipped, and a copy delivers its source as it was. A pixel of an image or a stencil takes the element under its center, from the data of the call that draws it.
 8. Every valid command is accepted, and a job never gets past an invalid one.
