@@ -1,6 +1,6 @@
 // Makes calls on hostile lists, for test/instructions.py to count their instructions. It prints a
 // line for each call, with the units that it spent and the list's name.
-import pausedraw { Color, Command, Extent, Job, Point, Rect, Source, Window }
+import pausedraw { Color, Command, Extent, Job, Point, Rect, Report, Source, Window }
 
 const lowest = i32.min_value()
 const highest = i32.max_value()
@@ -70,9 +70,12 @@ simd fn counted_call(
   edit pixels: [Color],
   allowance: Size,
   data: [u32],
-) -> Size {
-  job.run(commands, edit pixels, allowance, data).spent
+) -> Report {
+  job.run(commands, edit pixels, allowance, data)
 }
+
+// A server keeps the whole report, which takes a few more instructions than keeping its units.
+fn print_call(report: Report, name: Str) { Console.print("{report.spent} {name}, {report.status}") }
 
 fn call_on_screen(width: Extent, height: Extent, whole_rows: Bool) {
   window = Window.new(width, height, rect(0, 0, width, height))
@@ -84,14 +87,36 @@ fn call_on_screen(width: Extent, height: Extent, whole_rows: Bool) {
       // In one round the data has shrunk, which stalls any picture that's half-drawn.
       data = if round == 2 { noise[..0] } else { noise[..] }
       for allowance in allowances {
-        spent = counted_call(edit job, commands, edit pixels, allowance, data)
-        Console.print("{spent} {name}, {width} x {height}, whole rows: {whole_rows}")
+        report = counted_call(edit job, commands, edit pixels, allowance, data)
+        print_call(report, "{name}, {width} x {height}, whole rows: {whole_rows}")
       }
     }
   }
 }
 
+// Each stencil has 13 visible pixels, so every third call sets up a row just to draw its last one.
+fn call_on_last_pixels() {
+  edge = rect(13 - highest, 1 - highest, highest, highest)
+  stencils: List<(Text, Command)> = [
+    ("a huge stencil's last pixel", :stencil(source(0, 0, 1000, highest), edge, 1, 2)),
+    ("a small stencil's last pixel", :stencil(source(0, 0, 1, 1), rect(0, 0, 13, 1), 1, 2)),
+  ]
+
+  var pixels = List.filled(640 * 480, Color(0))
+  data = List.filled(32, u32(0x9e3779b1))
+  for (name, stencil) in stencils {
+    commands = List.filled(list_size, stencil)
+    var job = Job.new(Window.new(640, 480, rect(0, 0, 640, 480)))
+    for call in 0..3 * rounds {
+      report = counted_call(edit job, commands, edit pixels, 64, data)
+      if report.spent != if call % 3 == 2 { 4 } else { 64 } { panic("{name} has a new price") }
+      print_call(report, name)
+    }
+  }
+}
+
 fn main() {
+  call_on_last_pixels()
   for whole_rows in [false, true] {
     call_on_screen(640, 480, whole_rows)
     call_on_screen(300_000, 3, whole_rows)
