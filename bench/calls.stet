@@ -1,6 +1,7 @@
 // Makes calls on hostile lists, for test/instructions.py to count their instructions. It prints a
 // line for each call, with the units that it spent and the list's name.
-import pausedraw { Color, Command, Extent, Job, Point, Rect, Report, Source, Window }
+import pausedraw { Color, Command, Extent, Job, MoveReport, Point, Rect, Report, Source, Window }
+import random
 
 const lowest = i32.min_value()
 const highest = i32.max_value()
@@ -9,6 +10,7 @@ const list_size = 20_000
 // The small ones leave no room to hide work in, and the large one moves well along the list.
 const allowances: [Size] = [0, 1, 8, 16, 63, 64, 65, 80, 81, 200, 1000, 10_000, 300_000]
 const rounds = 5
+const scenes = 2000
 const data_size = 1_000_000
 
 fn point(x: Int, y: Int) -> Point { Point { x: i32(x), y: i32(y) } }
@@ -63,7 +65,7 @@ fn hostile_commands(width: Extent, height: Extent) -> List<(Text, Command)> {
   ]
 }
 
-// The script finds this function by its name. `simd` keeps it from being inlined.
+// The script finds these functions by their names. `simd` keeps them from being inlined.
 simd fn counted_call(
   edit job: Job,
   commands: [Command],
@@ -72,6 +74,16 @@ simd fn counted_call(
   data: [u32],
 ) -> Report {
   job.run(commands, edit pixels, allowance, data)
+}
+
+simd fn counted_call_to_move(
+  edit job: Job,
+  window: Window,
+  edit pixels: [Color],
+  allowance: Size,
+  data: [u32],
+) -> MoveReport {
+  job.move_to(window, edit pixels, allowance, data)
 }
 
 // A server keeps the whole report, which takes a few more instructions than keeping its units.
@@ -115,7 +127,35 @@ fn call_on_last_pixels() {
   }
 }
 
+fn small_window(edit rng: random.Rng) -> Window {
+  Window.new(40, 3, rect(0, 0, 1 + rng.below(40), 1 + rng.below(3)))
+}
+
+// A call comes closest to its limit when it does little. So this mixes the commands in small
+// windows, with small allowances, to begin and end calls at every kind of step.
+fn call_at_random() {
+  var rng = random.new(1), pixels = List.filled(40 * 3, Color(0))
+  noise = List.filled_by(data_size, i => u32.wrap(i * 0x9e3779b1))
+  for _ in 0..scenes {
+    var job = Job.new(small_window(edit rng), whole_rows: rng.below(2) == 0)
+    kinds = hostile_commands(job.window.width, job.window.height)
+    picks = List.filled_by(3, _ => kinds[rng.below(kinds.size)])
+    (name, commands) = (picks.map(pick => pick.0).join(" and "), picks.map(pick => pick.1))
+    for _ in 0..20 {
+      allowance = if rng.below(3) == 0 { 64 } else { rng.below(2 << rng.below(8)) }
+      data = if rng.below(20) == 0 { noise[..0] } else { noise[..] }
+      if rng.below(10) == 0 {
+        move = counted_call_to_move(edit job, small_window(edit rng), edit pixels, allowance, data)
+        Console.print("{move.spent} {name}, moved: {move.has_moved}")
+      } else {
+        print_call(counted_call(edit job, commands, edit pixels, allowance, data), name)
+      }
+    }
+  }
+}
+
 fn main() {
+  call_at_random()
   call_on_last_pixels()
   for whole_rows in [false, true] {
     call_on_screen(640, 480, whole_rows)
