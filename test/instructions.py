@@ -11,8 +11,8 @@ import subprocess
 import sys
 import tempfile
 
-# README.md gives these. On x86-64 with AVX2, calls take up to about 255, and 9 a unit.
-PER_CALL = 300
+# README.md gives these. On x86-64 with AVX2, calls take up to about 365 over their 12 a unit.
+PER_CALL = 400
 PER_UNIT = 12
 
 
