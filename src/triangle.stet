@@ -125,6 +125,8 @@ pub simd fn Triangle.draw(
     invariant if budget.units == old budget.units { self == old self } else { @span.is_empty() }
     invariant covers_steps(old budget.units - budget.units + (old self).prepaid() - @prepaid())
     invariant @after(window, budget.units, rule) == (old self).after(window, old budget.units, rule)
+
+    // Each pixel is still headed for the same color, and is untouched until it's drawn.
     invariant every y in 0..window.height {
       every x in 0..window.width {
         @outcome(window, pixels, x, y) == (old self).outcome(window, old pixels, x, y)
