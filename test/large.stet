@@ -118,6 +118,23 @@ fn count_pauses(whole_rows: Bool) -> (Int, Int) {
   (pauses, notches)
 }
 
+// Shrinks an 8K window to one pixel, just after its client has begun to scroll it down by a row.
+fn check_move() {
+  area = Rect { x: 0, y: 0, width: 7680, height: 4320 }
+  commands: List<Command> = [:copy(area, Point { x: 0, y: 1 }), :fill(area, 7)]
+  var job = Job.new(Window.new(7680, 4320, area))
+  var pixels = List.filled_by(7680 * 4320, i => Color(i))
+  _ = job.run(commands, edit pixels, 1000)
+
+  corner = Window.new(7680, 4320, Rect { ..area, width: 1, height: 1 })
+  while not job.move_to(corner, edit pixels, min_allowance).has_moved {}
+  _ = job.run(commands, edit pixels, unlimited)
+  for at, color in pixels {
+    expected = if at == 0 { 7 } else if at < 7680 { at } else { at - 7680 }
+    if color != expected { panic("pixel {at} is wrong after a move") }
+  }
+}
+
 fn main() {
   if count_pauses(whole_rows: false) != (209, 207) { panic("a fill's pauses have moved") }
   if count_pauses(whole_rows: true) != (215, 0) { panic("a fill didn't pause every five rows") }
@@ -133,4 +150,5 @@ fn main() {
   check_picture(4_000_000, 5, photo, noise)
   check_picture(5, 4_000_000, photo, noise)
   check_widest_stencil()
+  check_move()
 }
