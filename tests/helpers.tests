@@ -36,6 +36,10 @@ pub fn new_screen() -> List<Color> {
   List.filled_by(screen_width * screen_height, i => u32(1000 + i))
 }
 
+pub fn paused(spent: Size) -> Report { Report { status: :paused, spent } }
+
+pub fn finished(spent: Size) -> Report { Report { status: :finished, spent } }
+
 // Runs the commands straight through in a blank window, and returns its rows.
 pub fn picture(width: Int, height: Int, commands: [Command]) -> List<Text> {
   var job = Job.new(Window.new(width, height, rect(0, 0, width, height)))

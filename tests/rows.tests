@@ -1,6 +1,6 @@
 // Where calls pause, in a window whose rows can cost more than the minimum allowance.
 import pausedraw { Color, Command, Job, Point, Rect, Report, Window, min_allowance }
-import ./helpers { checked_run, point, rect, source }
+import ./helpers { checked_run, finished, paused, point, rect, source }
 import ./model
 import ./plain { PlainJob }
 
@@ -128,10 +128,6 @@ fn row(pixels: [Color], y: Int) -> [Color] {
   start = (wide.y + y) * screen_width + wide.x
   pixels[start..start + wide.width]
 }
-
-fn paused(spent: Size) -> Report { Report { status: :paused, spent } }
-
-fn finished(spent: Size) -> Report { Report { status: :finished, spent } }
 
 fn whole_fill() -> List<Command> { [:fill(rect(0, 0, 100, 3), 1)] }
 
