@@ -2,9 +2,8 @@
 // line for each call, with the units that it spent and the list's name.
 import pausedraw { Color, Command, Extent, Job, MoveReport, Point, Rect, Report, Source, Window }
 import random
+import /tests/shorthand { highest, lowest, point, rect, source }
 
-const lowest = i32.min_value()
-const highest = i32.max_value()
 const list_size = 20_000
 
 // The small ones leave no room to hide work in, and the large one moves well along the list.
@@ -12,16 +11,6 @@ const allowances: [Size] = [0, 1, 8, 16, 63, 64, 65, 80, 81, 200, 1000, 10_000, 
 const rounds = 5
 const scenes = 2000
 const data_size = 1_000_000
-
-fn point(x: Int, y: Int) -> Point { Point { x: i32(x), y: i32(y) } }
-
-fn rect(x: Int, y: Int, width: Int, height: Int) -> Rect {
-  Rect { x: i32(x), y: i32(y), width: i32(width), height: i32(height) }
-}
-
-fn source(start: Int, stride: Int, width: Int, height: Int) -> Source {
-  Source { start: i32(start), stride: i32(stride), width: i32(width), height: i32(height) }
-}
 
 // Each is repeated to make a list.
 fn hostile_commands(width: Extent, height: Extent) -> List<(Text, Command)> {

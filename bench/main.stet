@@ -2,21 +2,9 @@
 // calls.
 import pausedraw { Color, Command, Extent, Job, Point, Rect, Source, Window, min_allowance }
 import random
+import /tests/shorthand { highest, lowest, point, rect, source, unlimited }
 
-const lowest = i32.min_value()
-const highest = i32.max_value()
-const unlimited = 1 << 56
 const rounds = 7
-
-fn point(x: Int, y: Int) -> Point { Point { x: i32(x), y: i32(y) } }
-
-fn rect(x: Int, y: Int, columns: Int, rows: Int) -> Rect {
-  Rect { x: i32(x), y: i32(y), width: i32(columns), height: i32(rows) }
-}
-
-fn source(start: Int, stride: Int, columns: Int, rows: Int) -> Source {
-  Source { start: i32(start), stride: i32(stride), width: i32(columns), height: i32(rows) }
-}
 
 fn workloads(width: Extent, height: Extent) -> List<(Text, List<Command>)> {
   var rng = random.new(1)

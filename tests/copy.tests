@@ -1,8 +1,6 @@
 import pausedraw { Command, Point }
-import ./helpers {
-  expect_model, expect_model_at_every_pause, highest, lowest, new_job, new_screen, picture, point,
-  rect, unlimited,
-}
+import ./helpers { expect_model, expect_model_at_every_pause, new_job, new_screen, picture }
+import ./shorthand { highest, lowest, point, rect, unlimited }
 
 test "an overlapping copy moves the pixels as they were" {
   corner: List<Command> = [:fill(rect(0, 0, 3, 2), 1), :fill(rect(0, 0, 1, 1), 2)]

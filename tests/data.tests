@@ -1,10 +1,8 @@
 // Data that the client rewrites, grows or shrinks between calls.
 import pausedraw { Color, Command, Report, command_cost }
-import ./helpers {
-  checked_run, new_job, new_screen, rect, screen_width, small, small_rows, source, unlimited,
-  untouched,
-}
+import ./helpers { checked_run, new_job, new_screen, screen_width, small, small_rows, untouched }
 import ./plain { PlainJob }
+import ./shorthand { rect, source, unlimited }
 
 type Side = Int where 1 <= it <= 4
 type Offset = Int where -2 <= it <= 2

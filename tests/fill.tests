@@ -1,8 +1,8 @@
 import pausedraw { Rect, command_cost, row_cost }
 import ./helpers {
-  checked_run, expect_model, expect_model_at_every_pause, highest, lowest, new_job, new_screen,
-  picture, rect, unlimited,
+  checked_run, expect_model, expect_model_at_every_pause, new_job, new_screen, picture,
 }
+import ./shorthand { highest, lowest, rect, unlimited }
 
 test "fills are clipped, and drawn in order" {
   expect picture(5, 3, [:fill(rect(-2, -2, 5, 4), 1), :fill(rect(2, 1, 9, 1), 2)]) == [

@@ -1,24 +1,11 @@
 import pausedraw { Color, Command, Job, Point, Rect, Report, Source, Status, Window, min_allowance }
 import ./model
-
-pub const lowest = i32.min_value()
-pub const highest = i32.max_value()
-pub const unlimited = 1 << 56
+import ./shorthand { highest, lowest, point, rect, unlimited }
 
 // Most tests draw in this window, which has other clients' pixels on every side.
 pub const screen_width = 16
 pub const screen_height = 14
 pub const area = Rect { x: 3, y: 2, width: 11, height: 9 }
-
-pub fn point(x: Int, y: Int) -> Point { Point { x: i32(x), y: i32(y) } }
-
-pub fn rect(x: Int, y: Int, width: Int, height: Int) -> Rect {
-  Rect { x: i32(x), y: i32(y), width: i32(width), height: i32(height) }
-}
-
-pub fn source(start: Int, stride: Int, width: Int, height: Int) -> Source {
-  Source { start: i32(start), stride: i32(stride), width: i32(width), height: i32(height) }
-}
 
 // The corners and sides of the whole coordinate range, and a point in the window.
 pub fn far_points() -> List<Point> {

@@ -1,9 +1,8 @@
 import bytes
 import pausedraw { Command, OffScreen, Report, Window, command_cost, min_allowance, row_cost }
-import ./helpers {
-  area, expect_model, highest, new_job, new_screen, point, rect, screen_width, unlimited,
-}
+import ./helpers { area, expect_model, new_job, new_screen, screen_width }
 import ./model
+import ./shorthand { highest, point, rect, unlimited }
 
 test "a window has to be within the screen" {
   expect Window.new(8, 6, rect(0, 0, 8, 6)).width == 8

@@ -1,8 +1,8 @@
 import pausedraw { Command, command_cost, line_pixel_cost }
 import ./helpers {
-  expect_model, expect_model_at_every_pause, far_points, highest, lowest, new_job, new_screen,
-  picture, point, rect, unlimited,
+  expect_model, expect_model_at_every_pause, far_points, new_job, new_screen, picture,
 }
+import ./shorthand { highest, lowest, point, rect, unlimited }
 
 test "a line has both of its ends, and one pixel for each step between" {
   commands: List<Command> = [

@@ -1,9 +1,8 @@
 // Moving and resizing a window while its client is drawing.
 import pausedraw { Color, Command, Job, MoveReport, Rect, Report, Window, allowance_for_whole_rows }
-import ./helpers {
-  finished, new_job, new_screen, paused, point, rect, screen_height, screen_width, source,
-}
+import ./helpers { finished, new_job, new_screen, paused, screen_height, screen_width }
 import ./plain { PlainJob }
+import ./shorthand { point, rect, source }
 
 fn moved(spent: Size) -> MoveReport { MoveReport { has_moved: true, spent } }
 

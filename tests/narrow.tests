@@ -1,6 +1,6 @@
 // The allowance that README.md gives for whole rows, where a row costs less than a command.
 import pausedraw { Color, Command, Job, Window, allowance_for_whole_rows }
-import ./helpers { rect, source }
+import ./shorthand { rect, source }
 
 fn whole_screen(width: Int, height: Int) -> Window {
   Window.new(width, height, rect(0, 0, width, height))

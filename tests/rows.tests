@@ -1,8 +1,9 @@
 // Where calls pause, in a window whose rows can cost more than the minimum allowance.
 import pausedraw { Color, Command, Job, Point, Rect, Report, Window, min_allowance }
-import ./helpers { checked_run, finished, paused, point, rect, source }
+import ./helpers { checked_run, finished, paused }
 import ./model
 import ./plain { PlainJob }
+import ./shorthand { point, rect, source }
 
 const screen_width = 106
 const screen_height = 7

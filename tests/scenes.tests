@@ -2,10 +2,10 @@
 // window, so these aim at it.
 import pausedraw { Color, Command, Point, Rect, Source, min_allowance }
 import ./helpers {
-  area, checked_run, expect_model, highest, new_job, new_screen, point, rect, screen_height,
-  screen_width, source, unlimited,
+  area, checked_run, expect_model, new_job, new_screen, screen_height, screen_width,
 }
 import ./model
+import ./shorthand { highest, point, rect, source, unlimited }
 
 type Near = Int where -4 <= it <= 15
 type Small = Int where 0 <= it <= 9

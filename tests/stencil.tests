@@ -1,8 +1,9 @@
 import pausedraw { Color, Command, Report, Status }
 import ./helpers {
-  expect_model, expect_model_at_every_pause, highest, lowest, new_job, new_screen, outcome, rect,
-  small, small_rows, source, unlimited, untouched,
+  expect_model, expect_model_at_every_pause, new_job, new_screen, outcome, small, small_rows,
+  untouched,
 }
+import ./shorthand { highest, lowest, rect, source, unlimited }
 
 const words: [u32] = [0x40000000, 5]
 

@@ -1,8 +1,8 @@
 import pausedraw { Command, command_cost, row_cost }
 import ./helpers {
-  expect_model, expect_model_at_every_pause, far_points, highest, lowest, new_job, new_screen,
-  picture, point, rect, unlimited,
+  expect_model, expect_model_at_every_pause, far_points, new_job, new_screen, picture,
 }
+import ./shorthand { highest, lowest, point, rect, unlimited }
 
 test "a triangle covers the pixels whose centers are inside it" {
   expect picture(6, 4, [:triangle(point(3, 0), point(6, 4), point(0, 4), 1)]) == [
