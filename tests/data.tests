@@ -1,6 +1,6 @@
 // Data that the client rewrites, grows or shrinks between calls.
 import pausedraw { Color, Command, Report, command_cost }
-import ./helpers { checked_run, new_job, new_screen, screen_width, small, small_rows, untouched }
+import ./helpers { checked_run, new_job, new_screen, screen, small, small_rows, untouched }
 import ./plain { PlainJob }
 import ./shorthand { rect, source, unlimited }
 
@@ -38,7 +38,7 @@ test "however the data changes, each call matches a job that takes one step at a
 ) {
   commands = samples.map(sample => sample.command())
   var job = new_job(small), pixels = new_screen()
-  var plain = PlainJob { pixels: new_screen(), screen_width, window: small }
+  var plain = PlainJob { pixels: new_screen(), screen_width: screen.width, window: small }
   for turn in turns {
     report = checked_run(edit job, commands, edit pixels, turn.allowance, turn.data())
     expect report == plain.run(commands, turn.allowance, turn.data())

@@ -1,10 +1,13 @@
-import pausedraw { Color, Command, Job, Point, Rect, Report, Source, Status, Window, min_allowance }
+import pausedraw {
+  Color, Command, Extent, Job, Point, Rect, Report, Source, Status, Window, min_allowance,
+}
 import ./model
 import ./shorthand { highest, lowest, point, rect, unlimited }
 
+pub data Screen { width: Extent, height: Extent }
+
 // Most tests draw in this window, which has other clients' pixels on every side.
-pub const screen_width = 16
-pub const screen_height = 14
+pub const screen = Screen { width: 16, height: 14 }
 pub const area = Rect { x: 3, y: 2, width: 11, height: 9 }
 
 // The corners and sides of the whole coordinate range, and a point in the window.
@@ -14,13 +17,13 @@ pub fn far_points() -> List<Point> {
   xs.flat_map(x => ys.map(y => point(x, y)))
 }
 
-pub fn new_job(window: Rect = area, whole_rows: Bool = false) -> Job {
-  Job.new(Window.new(screen_width, screen_height, window), whole_rows)
+pub fn new_job(window: Rect = area, whole_rows: Bool = false, on: Screen = screen) -> Job {
+  Job.new(Window.new(on.width, on.height, window), whole_rows)
 }
 
 // Every pixel is different, so any that's moved or changed shows.
-pub fn new_screen() -> List<Color> {
-  List.filled_by(screen_width * screen_height, i => u32(1000 + i))
+pub fn new_screen(size: Screen = screen) -> List<Color> {
+  List.filled_by(size.width * size.height, i => u32(1000 + i))
 }
 
 pub fn paused(spent: Size) -> Report { Report { status: :paused, spent } }
@@ -45,7 +48,7 @@ pub fn small_rows(pixels: [Color]) -> Text {
   for y in 0..Int(small.height) {
     var cells = List<Text>()
     for x in 0..Int(small.width) {
-      at = (small.y + y) * screen_width + small.x + x
+      at = (small.y + y) * screen.width + small.x + x
       cells.push(if pixels[at] == before[at] { "." } else { "{pixels[at]}" })
       before[at] = pixels[at]
     }
@@ -90,7 +93,7 @@ pub fn expect_model(
   window: Rect = area,
   data: [u32] = [],
 ) {
-  (expected, completed) = model.draw(new_screen(), screen_width, window, commands, data)
+  (expected, completed) = model.draw(new_screen(), screen.width, window, commands, data)
 
   var job = new_job(window), pixels = new_screen()
   straight = job.run(commands, edit pixels, unlimited, data)

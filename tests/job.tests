@@ -1,6 +1,6 @@
 import bytes
 import pausedraw { Command, OffScreen, Report, Window, command_cost, min_allowance, row_cost }
-import ./helpers { area, expect_model, new_job, new_screen, screen_width }
+import ./helpers { area, expect_model, new_job, new_screen, screen }
 import ./model
 import ./shorthand { highest, point, rect, unlimited }
 
@@ -93,7 +93,7 @@ test "an empty list finishes a half-done copy and starts nothing, so a new job c
 
   var next = new_job()
   expect next.run(commands[job.completed..], edit pixels, unlimited).status == :finished
-  expect pixels == model.draw(new_screen(), screen_width, area, commands).0
+  expect pixels == model.draw(new_screen(), screen.width, area, commands).0
 }
 
 fn is_plain<T: Plain>(_value: T) -> Bool { true }

@@ -1,6 +1,6 @@
 // Moving and resizing a window while its client is drawing.
 import pausedraw { Color, Command, Job, MoveReport, Rect, Report, Window, allowance_for_whole_rows }
-import ./helpers { finished, new_job, new_screen, paused, screen_height, screen_width }
+import ./helpers { finished, new_job, new_screen, paused, screen }
 import ./plain { PlainJob }
 import ./shorthand { point, rect, source }
 
@@ -168,14 +168,20 @@ test "each move and each turn matches a plain job, however the list and the data
   whole_rows: Bool,
 ) {
   var job = new_job(start.area(), whole_rows), pixels = new_screen()
-  var plain = PlainJob { pixels: new_screen(), screen_width, window: start.area(), whole_rows }
+  var plain = PlainJob {
+    pixels: new_screen(),
+    screen_width: screen.width,
+    window: start.area(),
+    whole_rows,
+  }
+
   for turn in turns {
     data = List.filled_by(turn.data_size, i => u32.wrap((Int(turn.seed) + i) * 0x3779b1))
 
     // The plain job doesn't keep the commands that it has started, so its list always has them.
     started = plain.completed + Int(plain.steps_taken > 0)
     if turn.move is some(frame) {
-      window = Window.new(screen_width, screen_height, frame.area())
+      window = Window.new(screen.width, screen.height, frame.area())
       report = plain.run(every_kind[..started], turn.allowance, data)
       has_moved = report.status is not :paused
       if has_moved {

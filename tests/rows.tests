@@ -1,69 +1,33 @@
 // Where calls pause, in a window whose rows can cost more than the minimum allowance.
-import pausedraw { Color, Command, Job, Point, Rect, Report, Window, min_allowance }
-import ./helpers { checked_run, finished, paused }
+import pausedraw { Color, Command, Job, Rect, Report, Window, min_allowance }
+import ./generated { commands_for, made_up_data, words }
+import ./helpers { Screen, checked_run, finished, new_job, new_screen, paused }
 import ./model
 import ./plain { PlainJob }
 import ./shorthand { point, rect, source }
 
-const screen_width = 106
-const screen_height = 7
+const screen = Screen { width: 106, height: 7 }
 const wide = Rect { x: 3, y: 2, width: 100, height: 3 }
 
-fn new_job(whole_rows: Bool = true) -> Job {
-  Job.new(Window.new(screen_width, screen_height, wide), whole_rows)
-}
-
-fn new_screen() -> List<Color> {
-  List.filled_by(screen_width * screen_height, i => u32(1000 + i))
-}
-
-type Column = Int where -20 <= it <= 120
-type Row = Int where -2 <= it <= 4
-type Width = Int where 0 <= it <= 100
-type Height = Int where 0 <= it <= 3
-
-data Spot { x: Column, y: Row }
-
-type Step =
-  | fill(Spot, Width, Height)
-  | line(Spot, Spot)
-  | triangle(Spot, Spot, Spot)
-  | copy(Width, Height, Spot)
-  | image(Spot, Width, Height)
-  | stretched_image(Spot, Width, Height)
-  | stencil(Spot, Width, Height, Color?)
-
-fn Spot.point(self) -> Point { point(@x, @y) }
-
-fn command_for(step: Step, color: Color) -> Command {
-  match step {
-    :fill(at, width, height) => :fill(rect(at.x, at.y, width, height), color)
-    :line(a, b) => :line(a.point(), b.point(), color)
-    :triangle(a, b, c) => :triangle(a.point(), b.point(), c.point(), color)
-    :copy(width, height, to) => :copy(rect(100 - width, 3 - height, width, height), to.point())
-    :image(at, width, height) => :image(source(0, 9, width, 3), rect(at.x, at.y, width, height))
-    :stretched_image(at, width, height) =>
-      :image(source(0, 7, 7, 2), rect(at.x, at.y, width, height))
-    :stencil(at, width, height, background) =>
-      :stencil(source(0, 50, 50, 3), rect(at.x, at.y, width, height), color, background)
-  }
-}
-
-fn commands_for(steps: [Step]) -> List<Command> {
-  List.filled_by(steps.size, i => command_for(steps[i], u32(i)))
-}
+type Step = generated.Step<100, 3, 20, 2>
 
 // The dearest row costs 416.
 type Allowance = Int where 0 <= it <= 500
 data Turn { allowance: Allowance, has_data: Bool, seed: u32 }
 
 fn Turn.data(self) -> List<u32> {
-  List.filled_by(if @has_data { 120 } else { 0 }, i => u32.wrap((Int(@seed) + i) * 0x3779b1))
+  made_up_data(if @has_data { words.size } else { 0 }, @seed)
 }
 
 fn expect_plain_job(commands: [Command], turns: [Turn], whole_rows: Bool) {
-  var job = new_job(whole_rows), pixels = new_screen()
-  var plain = PlainJob { pixels: new_screen(), screen_width, window: wide, whole_rows }
+  var job = new_job(wide, whole_rows, screen), pixels = new_screen(screen)
+  var plain = PlainJob {
+    pixels: new_screen(screen),
+    screen_width: screen.width,
+    window: wide,
+    whole_rows,
+  }
+
   for turn in turns {
     report = checked_run(edit job, commands, edit pixels, turn.allowance, turn.data())
     expect report == plain.run(commands, turn.allowance, turn.data())
@@ -80,20 +44,19 @@ test "each call of any scene matches a job that takes one step at a time" (
 
 // Generated allowances seldom land on a row's exact price.
 test "each kind of row matches that job at every allowance" {
-  at = Spot { x: 30, y: 0 }
-  step: Step = each(
-    :fill(at, 100, 3),
-    :triangle(at, Spot { x: 120, y: 1 }, Spot { x: -20, y: 4 }),
-    :copy(60, 2, Spot { x: 50, y: 0 }),
-    :image(at, 60, 3),
-    :stretched_image(at, 15, 3),
-    :stencil(at, 15, 3, none),
+  command: Command = each(
+    :fill(rect(30, 0, 100, 3), 0),
+    :triangle(point(30, 0), point(120, 1), point(-20, 4), 0),
+    :copy(rect(40, 1, 60, 2), point(50, 0)),
+    :image(source(0, 9, 60, 3), rect(30, 0, 60, 3)),
+    :image(source(0, 7, 7, 2), rect(30, 0, 15, 3)),
+    :stencil(source(0, 50, 50, 3), rect(30, 0, 15, 3), 0, none),
   )
 
   whole_rows = each(false, true)
   for allowance in 0..=250 {
     turns = [64, allowance, allowance].map(n => Turn { allowance: n, has_data: true, seed: 1 })
-    expect_plain_job(commands_for([step]), turns, whole_rows)
+    expect_plain_job([command], turns, whole_rows)
   }
 }
 
@@ -101,20 +64,25 @@ test "whole rows end with the model's pixels and price, however small the allowa
   steps: List<Step>,
   allowance: Allowance,
 ) {
-  (commands, data) = (commands_for(steps), Turn { allowance, has_data: true, seed: 1 }.data())
-  var job = new_job(), pixels = new_screen(), spent = 0
+  commands = commands_for(steps)
+  var job = new_job(wide, whole_rows: true, on: screen), pixels = new_screen(screen), spent = 0
   loop {
-    report = checked_run(edit job, commands, edit pixels, max(allowance, min_allowance), data)
+    report = checked_run(edit job, commands, edit pixels, max(allowance, min_allowance), words)
     spent += report.spent
     if report.status is not :paused { break }
   }
 
-  expect (pixels, job.completed) == model.draw(new_screen(), screen_width, wide, commands, data)
-  expect spent == model.price(wide, commands, data)
+  expect (pixels, job.completed)
+    == model.draw(new_screen(screen), screen.width, wide, commands, words)
+  expect spent == model.price(wide, commands, words)
 }
 
 // A job with a screen and a list of its own.
-type Client { commands: List<Command>, job: Job = new_job(), pixels: List<Color> = new_screen() }
+type Client {
+  commands: List<Command>,
+  job: Job = new_job(wide, whole_rows: true, on: screen),
+  pixels: List<Color> = new_screen(screen),
+}
 
 fn Client.run(edit self, allowance: Size, data: [u32] = []) -> Report {
   checked_run(edit @job, @commands, edit @pixels, allowance, data)
@@ -126,7 +94,7 @@ fn Client.changed(self) -> List<Int> {
 }
 
 fn row(pixels: [Color], y: Int) -> [Color] {
-  start = (wide.y + y) * screen_width + wide.x
+  start = (wide.y + y) * screen.width + wide.x
   pixels[start..start + wide.width]
 }
 
@@ -139,7 +107,7 @@ test "a fill pauses between rows" {
 }
 
 test "a job that doesn't ask for whole rows pauses partway through one" {
-  job = Job.new(Window.new(screen_width, screen_height, wide))
+  job = Job.new(Window.new(screen.width, screen.height, wide))
   var client = Client { commands: whole_fill(), job }
   expect client.run(250) == paused(250) and client.changed() == [100, 54, 0]
   expect client.run(250) == finished(162)
@@ -175,7 +143,7 @@ test "each row of a triangle has its own price" {
 
 test "an overlapping copy pauses between rows, from the bottom up" {
   var client = Client { commands: [:copy(rect(0, 0, 100, 2), point(0, 1))] }
-  before = new_screen()
+  before = new_screen(screen)
   expect client.run(250) == paused(180)
   for y, from in [0, 1, 1] { expect row(client.pixels, y) == row(before, from) }
   expect client.run(250) == finished(116)
@@ -227,17 +195,23 @@ test "less than the minimum allowance splits no row, but goes on with one that's
 }
 
 test "with enough for the dearest row, a pause leaves each row as it was or as it will be" (
-  step: Step,
+  steps: List<Step>,
 ) {
-  if step is :line(_, _) { return }
-  data = Turn { allowance: 0, has_data: true, seed: 1 }.data()
-  var client = Client { commands: commands_for([step]) }
-  before = new_screen()
-  after = model.draw(before, screen_width, wide, client.commands, data).0
-  allowance = 16 + if step is :stretched_image(_, _, _) | :stencil(_, _, _, _) { 400 } else { 100 }
-  while client.run(allowance, data).status is :paused {
-    for y in 0..3 {
-      expect row(client.pixels, y) == row(before, y) or row(client.pixels, y) == row(after, y)
+  for command in commands_for(steps) {
+    allowance: Size = match command {
+      :line(_, _, _) => continue
+      :image(from, to) if from.width != to.width => 16 + 400
+      :stencil(_, _, _, _) => 16 + 400
+      else => 16 + 100
+    }
+
+    var client = Client { commands: [command] }
+    before = new_screen(screen)
+    after = model.draw(before, screen.width, wide, [command], words).0
+    while client.run(allowance, words).status is :paused {
+      for y in 0..3 {
+        expect row(client.pixels, y) == row(before, y) or row(client.pixels, y) == row(after, y)
+      }
     }
   }
 }

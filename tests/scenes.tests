@@ -1,85 +1,11 @@
-// Generated lists of every kind of command. Plain generated coordinates nearly always miss a small
-// window, so these aim at it.
-import pausedraw { Color, Command, Point, Rect, Source, min_allowance }
-import ./helpers {
-  area, checked_run, expect_model, new_job, new_screen, screen_height, screen_width,
-}
+// Generated lists of every kind of command, in the usual small window.
+import pausedraw { Command, Rect, min_allowance }
+import ./generated { commands_for, words }
+import ./helpers { area, checked_run, expect_model, new_job, new_screen, screen }
 import ./model
-import ./shorthand { highest, point, rect, source, unlimited }
+import ./shorthand { rect, unlimited }
 
-type Near = Int where -4 <= it <= 15
-type Small = Int where 0 <= it <= 9
-
-data Spot { x: Near, y: Near }
-
-// A chord runs from far away, through a spot, to as far away on the other side.
-type Reach = Int where -highest + 100 <= it <= highest - 100
-data Chord { through: Spot, dx: Reach, dy: Reach, skew: Spot }
-
-// A source that's always within words, whether it's read as an image or a stencil.
-type Stride = Int where -10 <= it <= 10
-data Patch { start: Small, stride: Stride, width: Small, height: Small }
-
-const words: List<u32> = List.filled_by(180, i => u32.wrap((i + 1) * 0x9e3779b1))
-
-// One side of a picture's destination. A huge one begins far outside the window.
-type Far = Int where 0 <= it <= highest - 100
-type Stretch = direct | to(Small) | huge(Far, Far)
-
-type Step =
-  | fill(Spot, Small, Small)
-  | copy(Small, Small, Small, Small, Spot)
-  | line(Spot, Spot)
-  | long_line(Chord)
-  | triangle(Spot, Spot, Spot)
-  | huge_triangle(Chord, Point)
-  | image(Patch, Spot, Stretch, Stretch)
-  | stencil(Patch, Spot, Stretch, Stretch, Color?)
-
-fn Spot.point(self) -> Point { point(@x, @y) }
-
-fn Chord.start(self) -> Point { point(@through.x - @dx, @through.y - @dy) }
-
-fn Chord.end(self) -> Point {
-  point(@through.x + @dx + @skew.x, @through.y + @dy + @skew.y)
-}
-
-fn Patch.source(self) -> Source { source(80 + @start, @stride, @width, @height) }
-
-fn Patch.area(self, at: Spot, across: Stretch, down: Stretch) -> Rect {
-  (x, width) = across.place(at.x, @width)
-  (y, height) = down.place(at.y, @height)
-  rect(x, y, width, height)
-}
-
-fn Stretch.place(self, at: Int, source_size: Int) -> (Int, Int) {
-  match self {
-    :direct => (at, source_size)
-    :to(size) => (at, size)
-    :huge(before, after) => (at - before, min(before + after, highest))
-  }
-}
-
-fn command_for(step: Step, color: Color) -> Command {
-  match step {
-    :fill(at, width, height) => :fill(rect(at.x, at.y, width, height), color)
-    :copy(x, y, width, height, to) => {
-      :copy(rect(x, y, min(width, area.width - x), min(height, area.height - y)), to.point())
-    }
-    :line(a, b) => :line(a.point(), b.point(), color)
-    :long_line(chord) => :line(chord.start(), chord.end(), color)
-    :triangle(a, b, c) => :triangle(a.point(), b.point(), c.point(), color)
-    :huge_triangle(chord, corner) => :triangle(chord.start(), corner, chord.end(), color)
-    :image(patch, at, across, down) => :image(patch.source(), patch.area(at, across, down))
-    :stencil(patch, at, across, down, background) => {
-      :stencil(patch.source(), patch.area(at, across, down), color, background)
-    }
-  }
-}
-
-fn commands_for(steps: [Step]) -> List<Command> {
-  List.filled_by(steps.size, i => command_for(steps[i], u32(i)))
-}
+type Step = generated.Step<11, 9, 4, 6>
 
 test "any scene with any pauses matches the model" (steps: List<Step>, allowances: List<u8>) {
   expect_model(commands_for(steps), allowances.map(n => Size(n)), data: words)
@@ -94,8 +20,8 @@ test "a tiny or empty window in any corner matches the model" (
   is_right: Bool,
   is_low: Bool,
 ) {
-  x = if is_right { screen_width - width } else { 0 }
-  y = if is_low { screen_height - height } else { 0 }
+  x = if is_right { screen.width - width } else { 0 }
+  y = if is_low { screen.height - height } else { 0 }
 
   // Most copies are refused here, which would hide the commands after them.
   for command in commands_for(steps) {
@@ -114,8 +40,8 @@ test "a job that's copied at a pause finishes the same way" (steps: List<Step>, 
 }
 
 fn is_in(window: Rect, at: Int) -> Bool {
-  0 <= at % screen_width - window.x < window.width
-    and 0 <= at / screen_width - window.y < window.height
+  0 <= at % screen.width - window.x < window.width
+    and 0 <= at / screen.width - window.y < window.height
 }
 
 test "clients that take turns can't tell that the other is there" (
@@ -173,6 +99,6 @@ test "when a list changes between calls, each command is drawn as it was when it
   }
 
   spent += checked_run(edit job, [], edit pixels, unlimited, words).spent
-  expect (pixels, job.completed) == model.draw(new_screen(), screen_width, area, started, words)
+  expect (pixels, job.completed) == model.draw(new_screen(), screen.width, area, started, words)
   expect spent == model.price(area, started, words)
 }
