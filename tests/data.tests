@@ -1,8 +1,8 @@
 // Data that the client rewrites, grows or shrinks between calls.
 import pausedraw { Color, Command, Report, command_cost }
-import ./helpers { checked_run, new_job, new_screen, screen, small, small_rows, untouched }
-import ./plain { PlainJob }
+import ./helpers { new_job, new_screen, small, small_rows, untouched }
 import ./shorthand { rect, source, unlimited }
+import ./turns { SideBySide, Turn }
 
 type Side = Int where 1 <= it <= 4
 type Offset = Int where -2 <= it <= 2
@@ -25,25 +25,12 @@ fn Sample.command(self) -> Command {
   if @is_stencil { :stencil(from, area, 7, @background) } else { :image(from, area) }
 }
 
-type DataSize = Int where 0 <= it <= 30
-data Turn { allowance: u8, data_size: DataSize, seed: u32 }
-
-fn Turn.data(self) -> List<u32> {
-  List.filled_by(@data_size, i => u32.wrap((Int(@seed) + i) * 0x3779b1))
-}
-
 test "however the data changes, each call matches a job that takes one step at a time" (
   samples: List<Sample>,
-  turns: List<Turn>,
+  turns: List<Turn<255, 30>>,
 ) {
-  commands = samples.map(sample => sample.command())
-  var job = new_job(small), pixels = new_screen()
-  var plain = PlainJob { pixels: new_screen(), screen_width: screen.width, window: small }
-  for turn in turns {
-    report = checked_run(edit job, commands, edit pixels, turn.allowance, turn.data())
-    expect report == plain.run(commands, turn.allowance, turn.data())
-    expect pixels == plain.pixels and job.completed == plain.completed
-  }
+  var jobs = SideBySide.new(samples.map(sample => sample.command()), small)
+  for turn in turns { jobs.run(turn) }
 }
 
 const words: [u32] = [10, 11, 12, 13, 14, 15, 16, 17]

@@ -1,8 +1,9 @@
 // Moving and resizing a window while its client is drawing.
 import pausedraw { Color, Command, Job, MoveReport, Rect, Report, Window, allowance_for_whole_rows }
-import ./helpers { finished, new_job, new_screen, paused, screen }
-import ./plain { PlainJob }
+import ./generated { UpTo }
+import ./helpers { finished, paused }
 import ./shorthand { point, rect, source }
+import ./turns { SideBySide, Turn }
 
 fn moved(spent: Size) -> MoveReport { MoveReport { has_moved: true, spent } }
 
@@ -141,12 +142,10 @@ test "a move that's given up leaves the job in its old window" {
   expect job.run(two_fills, edit pixels, 500) == finished(82) and pixels == [2, 1, 0, 0, 0, 0]
 }
 
-type Offset = Int where 0 <= it <= 6
 type Side = Int where 3 <= it <= 8
-type Count = Int where 0 <= it <= 6
 
 // A window in which all of the commands below are valid.
-data Frame { x: Offset, y: Offset, width: Side, height: Side }
+data Frame { x: UpTo<6>, y: UpTo<6>, width: Side, height: Side }
 
 fn Frame.area(self) -> Rect { rect(@x, @y, @width, @height) }
 
@@ -160,41 +159,19 @@ const every_kind: List<Command> = [
 ]
 
 // The client has cut or restored its list and its data, and the server may try to move its window.
-data Turn { list_size: Count, data_size: Count, seed: u32, allowance: u8, move: Frame? }
+data Event { turn: Turn<255, 6>, list_size: UpTo<6>, move: Frame? }
 
 test "each move and each turn matches a plain job, however the list and the data change" (
   start: Frame,
-  turns: List<Turn>,
+  events: List<Event>,
   whole_rows: Bool,
 ) {
-  var job = new_job(start.area(), whole_rows), pixels = new_screen()
-  var plain = PlainJob {
-    pixels: new_screen(),
-    screen_width: screen.width,
-    window: start.area(),
-    whole_rows,
-  }
-
-  for turn in turns {
-    data = List.filled_by(turn.data_size, i => u32.wrap((Int(turn.seed) + i) * 0x3779b1))
-
-    // The plain job doesn't keep the commands that it has started, so its list always has them.
-    started = plain.completed + Int(plain.steps_taken > 0)
-    if turn.move is some(frame) {
-      window = Window.new(screen.width, screen.height, frame.area())
-      report = plain.run(every_kind[..started], turn.allowance, data)
-      has_moved = report.status is not :paused
-      if has_moved {
-        plain = PlainJob { ..plain, window: frame.area(), steps_taken: 0 }
-      }
-
-      expect job.move_to(window, edit pixels, turn.allowance, data)
-        == MoveReport { has_moved, spent: report.spent }
+  var jobs = SideBySide.new(every_kind, start.area(), whole_rows)
+  for event in events {
+    if event.move is some(frame) {
+      jobs.move_to(frame.area(), event.turn)
     } else {
-      expect job.run(every_kind[..turn.list_size], edit pixels, turn.allowance, data)
-        == plain.run(every_kind[..max(turn.list_size, started)], turn.allowance, data)
+      jobs.run(event.turn, event.list_size)
     }
-
-    expect pixels == plain.pixels
   }
 }

@@ -1,45 +1,27 @@
 // Where calls pause, in a window whose rows can cost more than the minimum allowance.
 import pausedraw { Color, Command, Job, Rect, Report, Window, min_allowance }
-import ./generated { commands_for, made_up_data, words }
+import ./generated { UpTo, commands_for, words }
 import ./helpers { Screen, checked_run, finished, new_job, new_screen, paused }
 import ./model
-import ./plain { PlainJob }
 import ./shorthand { point, rect, source }
+import ./turns { SideBySide }
 
 const screen = Screen { width: 106, height: 7 }
 const wide = Rect { x: 3, y: 2, width: 100, height: 3 }
 
 type Step = generated.Step<100, 3, 20, 2>
 
-// The dearest row costs 416.
-type Allowance = Int where 0 <= it <= 500
-data Turn { allowance: Allowance, has_data: Bool, seed: u32 }
-
-fn Turn.data(self) -> List<u32> {
-  made_up_data(if @has_data { words.size } else { 0 }, @seed)
-}
-
-fn expect_plain_job(commands: [Command], turns: [Turn], whole_rows: Bool) {
-  var job = new_job(wide, whole_rows, screen), pixels = new_screen(screen)
-  var plain = PlainJob {
-    pixels: new_screen(screen),
-    screen_width: screen.width,
-    window: wide,
-    whole_rows,
-  }
-
-  for turn in turns {
-    report = checked_run(edit job, commands, edit pixels, turn.allowance, turn.data())
-    expect report == plain.run(commands, turn.allowance, turn.data())
-    expect pixels == plain.pixels and job.completed == plain.completed
-  }
-}
+// The dearest row costs 416. Many turns have all the data that any step needs, and many too little.
+type Allowance = UpTo<500>
+type Turn = turns.Turn<500, 600>
 
 test "each call of any scene matches a job that takes one step at a time" (
   steps: List<Step>,
-  turns: List<Turn>,
+  calls: List<Turn>,
 ) {
-  expect_plain_job(commands_for(steps), turns, whole_rows: each(false, true))
+  var jobs =
+    SideBySide.new(commands_for(steps), wide, whole_rows: each(false, true), screen: screen)
+  for turn in calls { jobs.run(turn) }
 }
 
 // Generated allowances seldom land on a row's exact price.
@@ -55,8 +37,10 @@ test "each kind of row matches that job at every allowance" {
 
   whole_rows = each(false, true)
   for allowance in 0..=250 {
-    turns = [64, allowance, allowance].map(n => Turn { allowance: n, has_data: true, seed: 1 })
-    expect_plain_job([command], turns, whole_rows)
+    var jobs = SideBySide.new([command], wide, whole_rows, screen)
+    for units in [64, allowance, allowance] {
+      jobs.run(Turn { allowance: units, data_size: words.size, seed: 1 })
+    }
   }
 }
 
