@@ -25,7 +25,7 @@ fn Sample.command(self) -> Command {
   if @is_stencil { :stencil(from, area, 7, @background) } else { :image(from, area) }
 }
 
-test "however the data changes, each call matches a job that takes one step at a time" (
+test "however the data changes, each call matches the step model" (
   samples: List<Sample>,
   turns: List<Turn<255, 30>>,
 ) {

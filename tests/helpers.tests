@@ -1,7 +1,7 @@
 import pausedraw {
   Color, Command, Extent, Job, Point, Rect, Report, Source, Status, Window, min_allowance,
 }
-import ./model
+import ./pixel_model
 import ./shorthand { highest, lowest, point, rect, unlimited }
 
 pub data Screen { width: Extent, height: Extent }
@@ -86,19 +86,20 @@ pub fn checked_run(
 }
 
 // Runs the commands straight through, and again with each of the allowances in turn and then the
-// minimum, with and without whole rows. Each run has to match the model's pixels and its price.
+// minimum, with and without whole rows. Each run has to match the pixel model's pixels and its
+// price.
 pub fn expect_model(
   commands: [Command],
   allowances: [Size] = [],
   window: Rect = area,
   data: [u32] = [],
 ) {
-  (expected, completed) = model.draw(new_screen(), screen.width, window, commands, data)
+  (expected, completed) = pixel_model.draw(new_screen(), screen.width, window, commands, data)
 
   var job = new_job(window), pixels = new_screen()
   straight = job.run(commands, edit pixels, unlimited, data)
   expect pixels == expected and job.completed == completed
-  expect straight.spent == model.price(window, commands, data)
+  expect straight.spent == pixel_model.price(window, commands, data)
   expect straight.status != :paused
     and (straight.status == :finished) == (completed == commands.size)
 

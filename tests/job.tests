@@ -1,7 +1,7 @@
 import bytes
 import pausedraw { Command, OffScreen, Report, Window, command_cost, min_allowance, row_cost }
 import ./helpers { area, expect_model, new_job, new_screen, screen }
-import ./model
+import ./pixel_model
 import ./shorthand { highest, point, rect, unlimited }
 
 test "a window has to be within the screen" {
@@ -58,7 +58,7 @@ test "a job stops at a refused command, and stays there" {
   expect job.run(commands, edit pixels, command_cost - 1) == Report { status: :paused, spent: 0 }
 }
 
-test "any commands, data and pauses match the model" (
+test "any commands, data and pauses match the pixel model" (
   commands: List<Command>,
   allowances: List<u8>,
   data: List<u32>,
@@ -82,7 +82,7 @@ test "a command that has been started isn't read again" {
   expect pixels.filter(c => c < 1000) == [1, 1]
 }
 
-test "an empty list finishes a half-done copy and starts nothing, so a new job can take over" {
+test "an empty list finishes a half-done copy and starts nothing, and a move keeps its place" {
   var job = new_job(), pixels = new_screen()
   scroll = Command.copy(rect(0, 0, 10, 9), point(1, 0))
   commands = [scroll, scroll]
@@ -91,9 +91,9 @@ test "an empty list finishes a half-done copy and starts nothing, so a new job c
   while job.run([], edit pixels, 1000).status is :paused {}
   expect job.completed == 1
 
-  var next = new_job()
-  expect next.run(commands[job.completed..], edit pixels, unlimited).status == :finished
-  expect pixels == model.draw(new_screen(), screen.width, area, commands).0
+  expect job.move_to(job.window, edit pixels, 0).has_moved
+  expect job.run(commands, edit pixels, unlimited).status == :finished
+  expect pixels == pixel_model.draw(new_screen(), screen.width, area, commands).0
 }
 
 fn is_plain<T: Plain>(_value: T) -> Bool { true }

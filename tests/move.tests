@@ -161,7 +161,7 @@ const every_kind: List<Command> = [
 // The client has cut or restored its list and its data, and the server may try to move its window.
 data Event { turn: Turn<255, 6>, list_size: UpTo<6>, move: Frame? }
 
-test "each move and each turn matches a plain job, however the list and the data change" (
+test "each move and each turn matches the step model, however the list and the data change" (
   start: Frame,
   events: List<Event>,
   whole_rows: Bool,

@@ -2,18 +2,18 @@
 import pausedraw { Command, Rect, min_allowance }
 import ./generated { commands_for, words }
 import ./helpers { area, checked_run, expect_model, new_job, new_screen, screen }
-import ./model
+import ./pixel_model
 import ./shorthand { rect, unlimited }
 
 type Step = generated.Step<11, 9, 4, 6>
 
-test "any scene with any pauses matches the model" (steps: List<Step>, allowances: List<u8>) {
+test "any scene with any pauses matches the pixel model" (steps: List<Step>, allowances: List<u8>) {
   expect_model(commands_for(steps), allowances.map(n => Size(n)), data: words)
 }
 
 type Side = Int where 0 <= it <= 3
 
-test "a tiny or empty window in any corner matches the model" (
+test "a tiny or empty window in any corner matches the pixel model" (
   steps: List<Step>,
   width: Side,
   height: Side,
@@ -95,10 +95,11 @@ test "when a list changes between calls, each command is drawn as it was when it
     spent += checked_run(edit job, commands, edit pixels, allowance, words).spent
 
     // None of these is refused, so any unit beyond the price of the earlier ones started another.
-    while model.price(area, started, words) < spent { started.push(commands[started.size]) }
+    while pixel_model.price(area, started, words) < spent { started.push(commands[started.size]) }
   }
 
   spent += checked_run(edit job, [], edit pixels, unlimited, words).spent
-  expect (pixels, job.completed) == model.draw(new_screen(), screen.width, area, started, words)
-  expect spent == model.price(area, started, words)
+  expect (pixels, job.completed)
+    == pixel_model.draw(new_screen(), screen.width, area, started, words)
+  expect spent == pixel_model.price(area, started, words)
 }

@@ -2,7 +2,7 @@
 import pausedraw { Color, Command, Job, MoveReport, Rect, Window }
 import ./generated { UpTo, made_up_data }
 import ./helpers { Screen, checked_run, new_job, new_screen }
-import ./plain { PlainJob }
+import ./step_model { ModelJob }
 
 // One call's allowance, and the data that the client has by then.
 pub data Turn<max_allowance, max_words> {
@@ -13,7 +13,7 @@ pub data Turn<max_allowance, max_words> {
 
 fn Turn.data(self) -> List<u32> { made_up_data(@data_size, @seed) }
 
-pub type SideBySide { commands: List<Command>, job: Job, pixels: List<Color>, model: PlainJob }
+pub type SideBySide { commands: List<Command>, job: Job, pixels: List<Color>, model: ModelJob }
 
 pub fn SideBySide.new(
   take commands: List<Command>,
@@ -22,7 +22,7 @@ pub fn SideBySide.new(
   screen: Screen = helpers.screen,
 ) -> SideBySide {
   pixels = new_screen(screen)
-  model = PlainJob { pixels, screen_width: screen.width, window, whole_rows }
+  model = ModelJob { pixels, screen_width: screen.width, window, whole_rows }
   SideBySide { commands, job: new_job(window, whole_rows, screen), pixels, model }
 }
 
@@ -37,7 +37,7 @@ pub fn SideBySide.run<a, n>(edit self, turn: Turn<a, n>, list_size: Size? = none
 pub fn SideBySide.move_to<a, n>(edit self, area: Rect, turn: Turn<a, n>) {
   report = @model.run(@commands[..@started()], turn.allowance, turn.data())
   has_moved = report.status is not :paused
-  if has_moved { @model = PlainJob { ..@model, window: area, steps_taken: 0 } }
+  if has_moved { @model = ModelJob { ..@model, window: area, steps_taken: 0 } }
 
   window = Window.new(@job.window.screen_width, @job.window.screen_height, area)
   expect @job.move_to(window, edit @pixels, turn.allowance, turn.data())

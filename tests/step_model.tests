@@ -1,7 +1,7 @@
-// A job that takes one step at a time, to compare each call with. Like the model, it shares no code
-// with the package.
+// The step model says what each call does, by paying for one step at a time. It takes its pixels
+// from the pixel model, and shares no code with the package.
 import pausedraw { Color, Command, Rect, Report }
-import ./model
+import ./pixel_model
 
 // What a job pays for at once. A row comes with its whole price, and a pixel is a position in the
 // window.
@@ -15,7 +15,8 @@ fn steps_of(command: Command, window: Rect) -> List<(Step, Int)> {
   // A line's pixels come in order along its longer axis.
   if command is :line(from, to, _) {
     is_steep = (Int(to.y) - from.y).abs() > (Int(to.x) - from.x).abs()
-    spots = rows.flat_map(y => columns.filter(x => model.covers(command, x, y)).map(x => (x, y)))
+    spots =
+      rows.flat_map(y => columns.filter(x => pixel_model.covers(command, x, y)).map(x => (x, y)))
     for (x, y) in spots.sorted_by(((x, y)) => if is_steep { y } else { x }) {
       steps.push((:pixel(x, y), 8))
     }
@@ -36,17 +37,17 @@ fn steps_of(command: Command, window: Rect) -> List<(Step, Int)> {
   }
 
   for y in rows {
-    row_price = model.row_price(command, window.width, y)
+    row_price = pixel_model.row_price(command, window.width, y)
     if row_price > 0 { steps.push((:row(row_price), 16)) }
     for x in columns {
-      if model.covers(command, x, y) { steps.push((:pixel(x, y), pixel_price)) }
+      if pixel_model.covers(command, x, y) { steps.push((:pixel(x, y), pixel_price)) }
     }
   }
 
   steps
 }
 
-pub data PlainJob {
+pub data ModelJob {
   pixels: List<Color>,
   screen_width: Int,
   window: Rect,
@@ -56,13 +57,13 @@ pub data PlainJob {
 }
 
 // The commands may have no problem but data that's too short.
-pub fn PlainJob.run(edit self, commands: [Command], allowance: Size, data: [u32]) -> Report {
+pub fn ModelJob.run(edit self, commands: [Command], allowance: Size, data: [u32]) -> Report {
   var spent = 0
   for command in commands[@completed..] {
-    is_refused = model.is_refused(command, @window, data)
+    is_refused = pixel_model.is_refused(command, @window, data)
     if is_refused and @steps_taken > 0 { return Report { status: :refused(:outside_data), spent } }
 
-    finished = model.draw(@pixels, @screen_width, @window, [command], data).0
+    finished = pixel_model.draw(@pixels, @screen_width, @window, [command], data).0
     for (step, price) in steps_of(command, @window)[@steps_taken..] {
       if spent + price > allowance { return Report { status: :paused, spent } }
       if @whole_rows and step is :row(row_price) and spent + row_price > allowance {

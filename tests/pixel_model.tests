@@ -1,5 +1,5 @@
-// The plain version. It follows README.md's words, asks of each pixel in turn what a command does
-// to it, and shares no code with the package.
+// The pixel model says what a whole list draws and costs. It follows README.md's words, asks of
+// each pixel in turn what a command does to it, and shares no code with the package.
 import pausedraw { Color, Command, Point, Rect, Source }
 
 // Returns the screen after the commands, and how many of them come before the first refused one.

@@ -1,8 +1,11 @@
-// Where calls pause, in a window whose rows can cost more than the minimum allowance.
-import pausedraw { Color, Command, Job, Rect, Report, Window, min_allowance }
+// Where calls pause with whole rows. Most of these use a window whose rows can cost more than the
+// minimum allowance.
+import pausedraw {
+  Color, Command, Job, Rect, Report, Window, allowance_for_whole_rows, min_allowance,
+}
 import ./generated { UpTo, commands_for, words }
 import ./helpers { Screen, checked_run, finished, new_job, new_screen, paused }
-import ./model
+import ./pixel_model
 import ./shorthand { point, rect, source }
 import ./turns { SideBySide }
 
@@ -15,17 +18,14 @@ type Step = generated.Step<100, 3, 20, 2>
 type Allowance = UpTo<500>
 type Turn = turns.Turn<500, 600>
 
-test "each call of any scene matches a job that takes one step at a time" (
-  steps: List<Step>,
-  calls: List<Turn>,
-) {
+test "each call of any scene matches the step model" (steps: List<Step>, calls: List<Turn>) {
   var jobs =
     SideBySide.new(commands_for(steps), wide, whole_rows: each(false, true), screen: screen)
   for turn in calls { jobs.run(turn) }
 }
 
 // Generated allowances seldom land on a row's exact price.
-test "each kind of row matches that job at every allowance" {
+test "each kind of row matches the step model at every allowance" {
   command: Command = each(
     :fill(rect(30, 0, 100, 3), 0),
     :triangle(point(30, 0), point(120, 1), point(-20, 4), 0),
@@ -44,7 +44,7 @@ test "each kind of row matches that job at every allowance" {
   }
 }
 
-test "whole rows end with the model's pixels and price, however small the allowance" (
+test "whole rows end with the pixel model's pixels and price, however small the allowance" (
   steps: List<Step>,
   allowance: Allowance,
 ) {
@@ -57,8 +57,8 @@ test "whole rows end with the model's pixels and price, however small the allowa
   }
 
   expect (pixels, job.completed)
-    == model.draw(new_screen(screen), screen.width, wide, commands, words)
-  expect spent == model.price(wide, commands, words)
+    == pixel_model.draw(new_screen(screen), screen.width, wide, commands, words)
+  expect spent == pixel_model.price(wide, commands, words)
 }
 
 // A job with a screen and a list of its own.
@@ -191,11 +191,51 @@ test "with enough for the dearest row, a pause leaves each row as it was or as i
 
     var client = Client { commands: [command] }
     before = new_screen(screen)
-    after = model.draw(before, screen.width, wide, [command], words).0
+    after = pixel_model.draw(before, screen.width, wide, [command], words).0
     while client.run(allowance, words).status is :paused {
       for y in 0..3 {
         expect row(client.pixels, y) == row(before, y) or row(client.pixels, y) == row(after, y)
       }
     }
   }
+}
+
+fn whole_screen(width: Int, height: Int) -> Window {
+  Window.new(width, height, rect(0, 0, width, height))
+}
+
+// What each call spends, until the list has finished.
+fn spending(window: Window, command: Command, allowance: Size, data: [u32] = []) -> List<Size> {
+  var job = Job.new(window, whole_rows: true), spent = List<Size>()
+  var pixels = List.filled(window.screen_size(), Color(0))
+  loop {
+    report = job.run([command], edit pixels, allowance, data)
+    spent.push(report.spent)
+    if report.status is :finished { return spent }
+    expect report.status is :paused and report.spent > 0
+  }
+}
+
+// In these narrow windows a row costs less than a command, so the allowance is the minimum.
+test "a cursor is filled a row at a time" {
+  window = whole_screen(32, 32)
+  allowance = allowance_for_whole_rows(window, has_sampled_pixels: false)
+  expect spending(window, :fill(rect(0, 0, 32, 32), 1), allowance) == [64] + List.filled(32, 48)
+  expect allowance == 64
+}
+
+test "a narrow stencil is drawn a row at a time" {
+  window = whole_screen(8, 2)
+  allowance = allowance_for_whole_rows(window)
+  stencil = Command.stencil(source(0, 0, 1, 1), rect(0, 0, 8, 2), 1, none)
+  expect spending(window, stencil, allowance, [1]) == [64, 48, 48]
+  expect allowance == 64
+}
+
+test "the allowance is the dearest row's price, once that's over the minimum" {
+  widths: List<Int> = [0, 12, 13, 48, 49, 1920]
+  windows = widths.map(width => whole_screen(width, 1))
+  expect windows.map(window => allowance_for_whole_rows(window)) == [64, 64, 68, 208, 212, 7696]
+  expect windows.map(window => allowance_for_whole_rows(window, has_sampled_pixels: false))
+    == [64, 64, 64, 64, 65, 1936]
 }
