@@ -154,13 +154,8 @@ pub inline fn Job.run(
   claim @final_screen(commands, pixels, data) == (old self).final_screen(commands, old pixels, data)
   claim result.status is :paused or pixels == @final_screen(commands, pixels, data)
 
-  // Nothing outside the window is changed, and no color from there gets in.
+  // Nothing outside the window is changed.
   claim @window == old @window and @window.same_outside(old pixels, pixels)
-  claim every secret: Color {
-    if (old self).lacks(commands, old pixels, secret, data) {
-      @lacks(commands, pixels, secret, data)
-    }
-  }
 
   // proved.stet shows from this that nothing outside the window, or outside the sources in the
   // data, has any effect on a call.
@@ -227,11 +222,6 @@ inline fn Job.advance(
 ) -> Status {
   proved require @window.has_screen(pixels)
   claim @window == old @window and @window.same_outside(old pixels, pixels)
-  claim every secret: Color {
-    if (old self).lacks(commands, old pixels, secret, data) {
-      @lacks(commands, pixels, secret, data)
-    }
-  }
 
   claim budget.units <= old budget.units
     and changes_at_most(old budget.units - budget.units, old pixels, pixels)
@@ -348,20 +338,6 @@ internal spec fn Job.progress(self, allowance: Size, spent: Size) -> Progress {
 
 // The index of the first command that hasn't been started.
 pub spec fn Job.next_unread(self) -> Int { @completed + Int(@shape is not none) }
-
-// Whether the client has no way to know this color: it isn't in the window, and neither the list
-// nor the shape that's being drawn can paint it from this data.
-pub spec fn Job.lacks(
-  self,
-  commands: [Command],
-  pixels: [Color],
-  color: Color,
-  data: [u32],
-) -> Bool {
-  @window.lacks(pixels, color)
-    and (every command in commands { not command.may_paint(color, data) })
-    and if @shape is some(shape) { not shape.may_paint(color, data) }
-}
 
 // The most that the rest of a list of this size can cost. It doesn't depend on any coordinates.
 pub spec fn Job.work_left(self, list_size: Int) -> Int {

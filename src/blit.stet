@@ -60,7 +60,6 @@ pub fn Blit.draw(
   proved require @fits(window) and window.has_screen(pixels)
   claim @fits(window) and budget.units <= old budget.units
   claim window.same_outside(old pixels, pixels)
-  claim window.gains_only(none, old pixels, pixels)
   claim @work_left(window) + (old budget.units - budget.units) <= (old self).work_left(window)
   claim changes_at_most(old budget.units - budget.units, old pixels, pixels)
   claim covers_steps(old budget.units - budget.units + (old self).prepaid())

@@ -56,13 +56,3 @@ pub fn Rect.is_empty(self) -> Bool { @width == 0 or @height == 0 }
 pub fn Rect.is_within(self, width: Int, height: Int) -> Bool {
   @x >= 0 and @y >= 0 and @right() <= width and @bottom() <= height
 }
-
-// Whether it might draw with this color. A copy has none of its own.
-pub spec fn Command.may_paint(self, color: Color, data: [u32]) -> Bool {
-  match self {
-    :fill(_, paint) | :line(_, _, paint) | :triangle(_, _, _, paint) => color == paint
-    :copy(_, _) => false
-    :image(_, _) => data.has(color)
-    :stencil(_, _, paint, background) => color == paint or background == color
-  }
-}

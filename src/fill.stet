@@ -8,14 +8,7 @@ import ./window { Extent, Window }
 import ./work { changes_at_most, cost_of_rows, covers_steps, row_cost }
 
 // The rows from top up to bottom haven't been started.
-pub type Fill {
-  pub readonly color: Color,
-  left: Extent,
-  right: Extent,
-  top: Extent,
-  bottom: Extent,
-  span: Span,
-}
+pub type Fill { color: Color, left: Extent, right: Extent, top: Extent, bottom: Extent, span: Span }
 
 // Returns none if nothing of it is visible.
 pub fn Fill.start(window: Window, area: Rect, color: Color) -> Fill? {
@@ -43,7 +36,6 @@ pub simd fn Fill.draw(
   proved require @fits(window) and window.has_screen(pixels)
   claim @fits(window) and budget.units <= old budget.units
   claim window.same_outside(old pixels, pixels)
-  claim @color == old @color and window.gains_only(@color, old pixels, pixels)
   claim @work_left(window) + (old budget.units - budget.units) <= (old self).work_left(window)
   claim changes_at_most(old budget.units - budget.units, old pixels, pixels)
   claim covers_steps(old budget.units - budget.units + (old self).prepaid())

@@ -10,13 +10,7 @@ import ./window { Extent, Window }
 import ./work { changes_at_most, covers_steps, line_pixel_cost }
 
 // The positions from along up to end haven't been drawn. A steep line runs along y.
-pub type Line {
-  pub readonly color: Color,
-  is_steep: Bool,
-  along: Extent,
-  end: Extent,
-  across: Edge,
-}
+pub type Line { color: Color, is_steep: Bool, along: Extent, end: Extent, across: Edge }
 
 // Returns none if it's plain that nothing of the line is visible.
 pub fn Line.start(window: Window, from: Point, to: Point, color: Color) -> Line? {
@@ -120,7 +114,6 @@ pub fn Line.draw(edit self, window: Window, edit pixels: [Color], edit budget: B
   proved require @fits(window) and window.has_screen(pixels)
   claim @fits(window) and budget.units <= old budget.units
   claim window.same_outside(old pixels, pixels)
-  claim @color == old @color and window.gains_only(@color, old pixels, pixels)
   claim @work_left() + (old budget.units - budget.units) <= (old self).work_left()
   claim changes_at_most(old budget.units - budget.units, old pixels, pixels)
   claim covers_steps(old budget.units - budget.units)

@@ -178,14 +178,6 @@ spec fn Picture.has_painted(
   }
 }
 
-// Whether it might draw with this color.
-pub spec fn Picture.may_paint(self, color: Color, data: [u32]) -> Bool {
-  match @ink {
-    :words => data.has(color)
-    :bits(paint, background) => color == paint or background == color
-  }
-}
-
 // Whether two lists of data are the same in each word that holds any of its source.
 pub spec fn Picture.same_source(self, a: [u32], b: [u32]) -> Bool {
   match @ink {

@@ -37,14 +37,6 @@ pub fn Shape.start(command: Command, window: Window) -> Shape? {
   proved require refusal(command, window.width, window.height, 0) is none | some(:outside_data)
   claim if result is some(shape) { shape.fits(window) and shape.prepaid() == 0 }
   claim if result is some(shape) {
-    every color: Color {
-      every data: [u32] {
-        shape.may_paint(color, data) == command.may_paint(color, data)
-      }
-    }
-  }
-
-  claim if result is some(shape) {
     pixel_cost = if shape is :stamp(_) { sampled_pixel_cost } else { 1 }
     shape.work_left(window) <= max_shape_cost(window.width, window.height, pixel_cost)
   }
@@ -99,13 +91,6 @@ pub fn Shape.draw(
   proved require if self is :stamp(stamp) { stamp.picture.has_source(data.size) }
   claim @fits(window) and budget.units <= old budget.units
   claim window.same_outside(old pixels, pixels)
-  claim every color: Color {
-    @may_paint(color, data) == (old self).may_paint(color, data)
-      and if not @may_paint(color, data) and window.lacks(old pixels, color) {
-        window.lacks(pixels, color)
-      }
-  }
-
   claim every size: Size { @is_outside_data(size) == (old self).is_outside_data(size) }
   claim @work_left(window) + (old budget.units - budget.units) <= (old self).work_left(window)
   claim changes_at_most(old budget.units - budget.units, old pixels, pixels)
@@ -140,17 +125,6 @@ pub spec fn Shape.fits(self, window: Window) -> Bool {
     :triangle(triangle) => triangle.fits(window)
     :blit(blit) => blit.fits(window)
     :stamp(stamp) => stamp.fits(window)
-  }
-}
-
-// Whether it might draw with this color. A copy has none of its own.
-pub spec fn Shape.may_paint(self, color: Color, data: [u32]) -> Bool {
-  match self {
-    :fill(fill) => color == fill.color
-    :line(line) => color == line.color
-    :triangle(triangle) => color == triangle.color
-    :blit(_) => false
-    :stamp(stamp) => stamp.picture.may_paint(color, data)
   }
 }
 

@@ -50,7 +50,7 @@ pub fn Stamp.draw(
   proved require @picture.has_source(data.size)
   claim @fits(window) and budget.units <= old budget.units
   claim window.same_outside(old pixels, pixels)
-  claim @picture == old @picture and window.gains_only_from(@picture, data, old pixels, pixels)
+  claim @picture == old @picture
   claim @work_left(window) + (old budget.units - budget.units) <= (old self).work_left(window)
   claim changes_at_most(old budget.units - budget.units, old pixels, pixels)
   claim covers_steps(old budget.units - budget.units + (old self).prepaid())

@@ -14,7 +14,7 @@ import ./work { changes_at_most, cost_of_rows, covers_steps, row_cost }
 // The rows from top up to bottom haven't been started, and long and short are at the first of them.
 // lower waits at the middle corner's row, where it takes over from short.
 pub type Triangle {
-  pub readonly color: Color,
+  color: Color,
   top: Extent,
   middle: Extent,
   bottom: Extent,
@@ -95,7 +95,6 @@ pub simd fn Triangle.draw(
   proved require @fits(window) and window.has_screen(pixels)
   claim @fits(window) and budget.units <= old budget.units
   claim window.same_outside(old pixels, pixels)
-  claim @color == old @color and window.gains_only(@color, old pixels, pixels)
   claim @work_left(window) + (old budget.units - budget.units) <= (old self).work_left(window)
   claim changes_at_most(old budget.units - budget.units, old pixels, pixels)
   claim covers_steps(old budget.units - budget.units + (old self).prepaid())

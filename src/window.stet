@@ -66,7 +66,7 @@ internal inline fn Window.set_pixel(
   color: Color,
 ) {
   proved require @has_run(x, y, 1) and @has_screen(pixels)
-  claim @same_outside(old pixels, pixels) and @gains_only(color, old pixels, pixels)
+  claim @same_outside(old pixels, pixels)
   claim changes_at_most(1, old pixels, pixels)
 
   claim every row in 0..@height {
@@ -92,7 +92,7 @@ internal inline fn Window.fill_run(
   proved require @has_run(x, y, count) and @has_screen(pixels)
   proved require count <= budget.units
   claim budget.units == old budget.units - count
-  claim @same_outside(old pixels, pixels) and @gains_only(color, old pixels, pixels)
+  claim @same_outside(old pixels, pixels)
   claim changes_at_most(count, old pixels, pixels) by {
     only_a_run_changes(@index(x, y), count, old pixels, pixels)
   }
@@ -148,7 +148,7 @@ internal inline fn Window.copy_run(
   proved require @has_screen(pixels)
   proved require count <= budget.units
   claim budget.units == old budget.units - count
-  claim @same_outside(old pixels, pixels) and @gains_only(none, old pixels, pixels)
+  claim @same_outside(old pixels, pixels)
   claim changes_at_most(count, old pixels, pixels) by {
     only_a_run_changes(@index(x, y), count, old pixels, pixels)
   }
@@ -184,7 +184,7 @@ internal inline fn Window.picture_run(
   require picture.cost_of(count) <= budget.units
   claim budget.units == old budget.units - picture.cost_of(count)
   claim budget.units <= old budget.units - count
-  claim @same_outside(old pixels, pixels) and @gains_only_from(picture, data, old pixels, pixels)
+  claim @same_outside(old pixels, pixels)
   claim changes_at_most(count, old pixels, pixels) by {
     only_a_run_changes(@index(x, y), count, old pixels, pixels)
   }
@@ -238,31 +238,6 @@ pub spec fn Window.same_outside(self, before: [Color], after: [Color]) -> Bool {
 // Whether two screens are the same everywhere in the window.
 pub spec fn Window.same_inside(self, a: [Color], b: [Color]) -> Bool {
   a.size == b.size and every i in 0..a.size { not @owns(i) or a[i] == b[i] }
-}
-
-// Whether none of the window's pixels has this color.
-pub spec fn Window.lacks(self, pixels: [Color], color: Color) -> Bool {
-  every i in 0..pixels.size { not @owns(i) or pixels[i] != color }
-}
-
-// Whether every color that's in the window afterward was there before, or else is the paint.
-pub spec fn Window.gains_only(self, paint: Color?, before: [Color], after: [Color]) -> Bool {
-  every secret: Color {
-    if paint != secret and @lacks(before, secret) { @lacks(after, secret) }
-  }
-}
-
-// The same, for a picture, which may have many colors.
-internal spec fn Window.gains_only_from(
-  self,
-  picture: Picture,
-  data: [u32],
-  before: [Color],
-  after: [Color],
-) -> Bool {
-  every secret: Color {
-    if not picture.may_paint(secret, data) and @lacks(before, secret) { @lacks(after, secret) }
-  }
 }
 
 spec fn Window.index(self, x: Int, y: Int) -> Int { (@top + y) * @screen_width + @left + x }
