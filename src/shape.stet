@@ -120,7 +120,7 @@ pub fn Shape.draw(
 // Whether all that's left of the shape is within the window.
 pub spec fn Shape.fits(self, window: Window) -> Bool {
   match self {
-    :fill(fill) => fill.fits(window)
+    :fill(fill) => fill.rows.fits(window, :downward)
     :line(line) => line.fits(window)
     :triangle(triangle) => triangle.fits(window)
     :blit(blit) => blit.fits(window)
@@ -138,22 +138,22 @@ pub spec fn Shape.work_left(self, window: Window) -> Int {
   claim if @fits(window) { 0 <= result }
 
   match self {
-    :fill(fill) => fill.work_left(window)
+    :fill(fill) => fill.rows.work_left(window, 1)
     :line(line) => line.work_left()
     :triangle(triangle) => triangle.work_left(window)
-    :blit(blit) => blit.work_left(window)
-    :stamp(stamp) => stamp.work_left(window)
+    :blit(blit) => blit.rows.work_left(window, 1)
+    :stamp(stamp) => stamp.rows.work_left(window, sampled_pixel_cost)
   }
 }
 
 // What an earlier call paid to start the row that it paused in.
 pub spec fn Shape.prepaid(self) -> Int {
   match self {
-    :fill(fill) => fill.prepaid()
+    :fill(fill) => fill.rows.prepaid()
     :line(_) => 0
     :triangle(triangle) => triangle.prepaid()
-    :blit(blit) => blit.prepaid()
-    :stamp(stamp) => stamp.prepaid()
+    :blit(blit) => blit.rows.prepaid()
+    :stamp(stamp) => stamp.rows.prepaid()
   }
 }
 
@@ -165,11 +165,11 @@ pub spec fn Shape.next_row(self, window: Window) -> NextRow {
   }
 
   match self {
-    :fill(fill) => fill.next_row()
+    :fill(fill) => fill.rows.next_row(1)
     :line(_) => NextRow {}
     :triangle(triangle) => triangle.next_row(window)
-    :blit(blit) => blit.next_row()
-    :stamp(stamp) => stamp.next_row()
+    :blit(blit) => blit.rows.next_row(1)
+    :stamp(stamp) => stamp.rows.next_row(stamp.picture.cost_of(1))
   }
 }
 
@@ -227,11 +227,11 @@ pub spec fn Shape.screen_at(
 
 spec fn Shape.is_pending(self, window: Window, x: Int, y: Int) -> Bool {
   match self {
-    :fill(fill) => fill.is_pending(x, y)
+    :fill(fill) => fill.rows.has(x, y)
     :line(line) => line.is_pending(window, x, y)
     :triangle(triangle) => triangle.is_pending(x, y)
-    :blit(blit) => blit.source_of(x, y) is not none
-    :stamp(stamp) => stamp.is_pending(x, y)
+    :blit(blit) => blit.rows.has(x, y)
+    :stamp(stamp) => stamp.rows.has(x, y)
   }
 }
 

@@ -4,37 +4,27 @@ import ./budget { Budget }
 import ./commands { Color }
 import ./meaning { rect_covers }
 import ./picture { Picture }
-import ./row_rule { NextRow, RowRule }
+import ./row_rule { RowRule }
+import ./rows { Rows }
 import ./span { Span }
-import ./window { Extent, Window }
-import ./work { changes_at_most, cost_of_rows, covers_steps, row_cost, sampled_pixel_cost }
+import ./window { Window }
+import ./work { changes_at_most, covers_steps, row_cost, sampled_pixel_cost }
 
-// The sides are those of the picture's visible part. Its rows from top up to bottom haven't been
-// started.
-pub type Stamp {
-  pub readonly picture: Picture,
-  left: Extent,
-  right: Extent,
-  top: Extent,
-  bottom: Extent,
-  span: Span,
-}
+// The rows are those of the picture's visible part.
+pub type Stamp { pub readonly picture: Picture, pub readonly rows: Rows }
 
 // Returns none if nothing of it is visible.
 pub fn Stamp.start(window: Window, picture: Picture) -> Stamp? {
   claim if result is some(stamp) { stamp.fits(window) and stamp.picture == picture }
   claim every y in 0..window.height {
     every x in 0..window.width {
-      (result is some(stamp) and stamp.is_pending(x, y))
+      (result is some(stamp) and stamp.rows.has(x, y))
         == (not picture.is_empty() and rect_covers(picture.area, x, y))
     }
   }
 
-  area = picture.area
-  (left, right) = (window.clip_x(area.x), window.clip_x(area.right()))
-  (top, bottom) = (window.clip_y(area.y), window.clip_y(area.bottom()))
-  if picture.is_empty() or left >= right or top >= bottom { return none }
-  Stamp { picture, left, right, top, bottom, span: Span {} }
+  if picture.is_empty() { return none }
+  Stamp { picture, rows: try Rows.clip(window, picture.area) }
 }
 
 // Draws as much as the budget pays for, and returns whether it finished.
@@ -51,53 +41,62 @@ pub fn Stamp.draw(
   claim @fits(window) and budget.units <= old budget.units
   claim window.same_outside(old pixels, pixels)
   claim @picture == old @picture
-  claim @work_left(window) + (old budget.units - budget.units) <= (old self).work_left(window)
+  claim @rows.work_left(window, sampled_pixel_cost) + (old budget.units - budget.units)
+    <= (old @rows).work_left(window, sampled_pixel_cost)
   claim changes_at_most(old budget.units - budget.units, old pixels, pixels)
-  claim covers_steps(old budget.units - budget.units + (old self).prepaid())
+  claim covers_steps(old budget.units - budget.units + (old @rows).prepaid())
   claim result
-    or rule.allows_pause((old self).next_row(), old budget.units, @next_row(), budget.units)
+    or rule.allows_pause(
+      (old @rows).next_row(@picture.cost_of(1)),
+      old budget.units,
+      @rows.next_row(@picture.cost_of(1)),
+      budget.units,
+    )
 
   claim (self, budget.units, result) == (old self).after(old budget.units, rule)
   claim every y in 0..window.height {
     every x in 0..window.width {
       @outcome(window, pixels, data, x, y) == (old self).outcome(window, old pixels, data, x, y)
-        and if @is_pending(x, y) {
+        and if @rows.has(x, y) {
           not result and window.pixel(pixels, x, y) == window.pixel(old pixels, x, y)
         }
     }
   }
 
-  needed = rule.units_to_start(@picture.cost_of(@right - @left))
+  needed = rule.units_to_start(@picture.cost_of(@rows.width()))
   loop {
     invariant @fits(window) and budget.units <= old budget.units
 
     // Each pass but the first begins between rows, with something spent.
-    invariant if budget.units == old budget.units { self == old self } else { @span.is_empty() }
-    invariant covers_steps(old budget.units - budget.units + (old self).prepaid() - @prepaid())
+    invariant if budget.units == old budget.units {
+      self == old self
+    } else {
+      @rows.span.is_empty()
+    }
+
+    invariant covers_steps(
+      old budget.units - budget.units + (old @rows).prepaid() - @rows.prepaid()
+    )
     invariant @after(budget.units, rule) == (old self).after(old budget.units, rule)
 
     // Each pixel is still headed for the same color, and is untouched until it's drawn.
     invariant every y in 0..window.height {
       every x in 0..window.width {
         @outcome(window, pixels, data, x, y) == (old self).outcome(window, old pixels, data, x, y)
-          and if @is_pending(x, y) { window.pixel(pixels, x, y) == window.pixel(old pixels, x, y) }
+          and if @rows.has(x, y) { window.pixel(pixels, x, y) == window.pixel(old pixels, x, y) }
       }
     }
 
-    if @span.is_empty() {
-      if @top == @bottom { return true }
-      if budget.units < needed { return false }
-      budget.spend(row_cost)
-      @span = Span { y: @top, left: @left, right: @right }
-      @top += 1
-    }
+    if @rows.is_done() { return true }
+    if not @rows.enter_row(:downward, edit budget, needed) { return false }
 
     // Even a run of no pixels would divide to find its place in the source.
-    count = min(@span.right - @span.left, @picture.pixels_for(budget.units))
+    edit span = @rows.span
+    count = min(span.right - span.left, @picture.pixels_for(budget.units))
     if count == 0 { return false }
-    window.picture_run(edit pixels, edit budget, @span.left, @span.y, count, @picture, data)
-    @span.left += count
-    if not @span.is_empty() { return false }
+    window.picture_run(edit pixels, edit budget, span.left, span.y, count, @picture, data)
+    span.left += count
+    if not span.is_empty() { return false }
   }
 }
 
@@ -105,45 +104,25 @@ pub fn Stamp.draw(
 pub spec fn Stamp.fits(self, window: Window) -> Bool {
   area = @picture.area
   @picture.has_pixels()
-    and area.x <= @left < @right <= min(window.width, area.x + area.width)
-    and area.y <= @top <= @bottom <= min(window.height, area.y + area.height)
-    and @span.fits(window)
-    and (@span.size() == 0
-      or (@left <= @span.left and @span.right <= @right and area.y <= @span.y < @top))
-}
-
-pub spec fn Stamp.work_left(self, window: Window) -> Int {
-  @span.size() * sampled_pixel_cost
-    + cost_of_rows(@bottom - @top, window.width * sampled_pixel_cost)
-}
-
-pub spec fn Stamp.prepaid(self) -> Int { @span.prepaid() }
-
-pub spec fn Stamp.next_row(self) -> NextRow {
-  pixel_cost = @picture.cost_of(1)
-  NextRow.of(@span, @span.size() * pixel_cost, (@right - @left) * pixel_cost)
+    and @rows.fits(window, :downward)
+    and @rows.is_inside(area.x, area.y, area.width, area.height)
 }
 
 // Where drawing stops: what's left of the shape and of the budget, and whether it has finished.
 pub spec fn Stamp.after(self, budget: Size, rule: RowRule) -> (Stamp, Size, Bool) {
   claim result.1 <= budget
-  decreases @bottom - @top
+  decreases @rows.bottom - @rows.top
 
-  count = min(max(@span.size(), 0), @picture.pixels_for(budget))
-  (span, rest) = (Span { ..@span, left: @span.left + count }, budget - @picture.cost_of(count))
-  is_done = span.is_empty() and @top >= @bottom
-  needed = rule.units_to_start(@picture.cost_of(max(@right - @left, 0)))
+  count = min(max(@rows.span.size(), 0), @picture.pixels_for(budget))
+  span = Span { ..@rows.span, left: @rows.span.left + count }
+  rest = budget - @picture.cost_of(count)
+  is_done = span.is_empty() and @rows.top >= @rows.bottom
+  needed = rule.units_to_start(@picture.cost_of(max(@rows.right - @rows.left, 0)))
   if is_done or not span.is_empty() or rest < needed {
-    return (Stamp { ..self, span }, rest, is_done)
+    return (Stamp { ..self, rows: Rows { ..@rows, span } }, rest, is_done)
   }
 
-  row = Span { y: @top, left: @left, right: @right }
-  Stamp { ..self, top: @top + 1, span: row }.after(rest - row_cost, rule)
-}
-
-// Whether this pixel is still to be drawn.
-pub spec fn Stamp.is_pending(self, x: Int, y: Int) -> Bool {
-  @span.has(x, y) or (@left <= x < @right and @top <= y < @bottom)
+  Stamp { ..self, rows: @rows.with_next_row(:downward) }.after(rest - row_cost, rule)
 }
 
 // The color that a pixel will have once this has been drawn to its end, from this data.
@@ -156,5 +135,5 @@ pub spec fn Stamp.outcome(
   y: Int,
 ) -> Color {
   before = window.pixel(pixels, x, y)
-  if @is_pending(x, y) { @picture.color_at(data, x, y) else before } else { before }
+  if @rows.has(x, y) { @picture.color_at(data, x, y) else before } else { before }
 }
