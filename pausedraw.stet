@@ -14,7 +14,7 @@ import ./src/budget { Budget }
 import ./src/call { Progress }
 import ./src/commands as requests
 import ./src/meaning { is_accepted, refusal, screen_after, screen_after_ignores_outside }
-import ./src/row_rule { RowRule }
+import ./src/row_rule { NextRow, RowRule }
 import ./src/shape { Shape, problem_with, shape_ignores_outside }
 import ./src/window as windows
 import ./src/work { changes_at_most, covers_steps, differences, max_shape_cost }
@@ -35,7 +35,7 @@ pub const line_pixel_cost = work.line_pixel_cost
 pub const sampled_pixel_cost = work.sampled_pixel_cost
 
 // The price of the dearest step. A call with at least this allowance always makes progress.
-pub const min_allowance = command_cost
+pub const min_allowance = work.min_allowance
 
 // With at least this much in every call, a job with whole rows splits none, and gets through its
 // list. Sampled pixels are those of a stencil, or of an image that isn't as wide as its source.
@@ -260,7 +260,7 @@ inline fn Job.advance(
   // This is free, since the call has to say so whatever its allowance is.
   if @is_outside_data(data.size) { return :refused(:outside_data) }
 
-  rule = RowRule.new(@whole_rows, budget.units)
+  rule = RowRule { whole_rows: @whole_rows, allowance: budget.units }
   loop {
     invariant not @is_outside_data(data.size) and @needs_data_as_started(old self, commands)
     invariant @progress(old budget.units, old budget.units - budget.units)
@@ -309,15 +309,11 @@ internal spec fn Job.needs_data_as_started(self, earlier: Job, commands: [Comman
 }
 
 // Whether it has paid to start a row, and hasn't finished it.
-pub spec fn Job.is_mid_row(self) -> Bool {
-  @shape is some(shape) and shape.next_row(@window).is_started
-}
+pub spec fn Job.is_mid_row(self) -> Bool { @next_row().is_started }
 
 // The units that its half-drawn command needs to finish the row that it's in or before. It's 0 for
 // a line, and between commands.
-pub spec fn Job.row_price(self) -> Int {
-  if @shape is some(shape) { shape.next_row(@window).price } else { 0 }
-}
+pub spec fn Job.row_price(self) -> Int { @next_row().price }
 
 // Whether it has whole rows, and is before one that these units won't pay for.
 pub spec fn Job.waits_for_row(self, units: Int) -> Bool {
@@ -325,14 +321,16 @@ pub spec fn Job.waits_for_row(self, units: Int) -> Bool {
 }
 
 // Whether a call with this allowance has to draw some of a row, and can't finish it.
-pub spec fn Job.has_to_split(self, allowance: Size) -> Bool {
-  allowance < @row_price() and (@is_mid_row() or allowance >= min_allowance)
+pub spec fn Job.has_to_split(self, allowance: Size) -> Bool { @next_row().has_to_split(allowance) }
+
+spec fn Job.next_row(self) -> NextRow {
+  if @shape is some(shape) { shape.next_row(@window) } else { NextRow {} }
 }
 
 internal spec fn Job.progress(self, allowance: Size, spent: Size) -> Progress {
   require spent <= allowance
 
-  rule = RowRule.new(@whole_rows, allowance)
+  rule = RowRule { whole_rows: @whole_rows, allowance }
   Progress { completed: @completed, shape: @shape, budget: allowance - spent, rule }
 }
 

@@ -57,8 +57,8 @@ pub fn Blit.draw(
     }
   }
 
-  needed = rule.units_to_start(@rows.width())
   order: Order = if @dy > 0 { :upward } else { :downward }
+  pixels_cost: Size = @rows.width()
   loop {
     invariant @fits(window) and budget.units <= old budget.units
 
@@ -81,7 +81,7 @@ pub fn Blit.draw(
     }
 
     if @rows.is_done() { return true }
-    if not @rows.enter_row(order, edit budget, needed) { return false }
+    if not @rows.enter_row(order, edit budget, rule, pixels_cost) { return false }
 
     edit span = @rows.span
     count = min(span.right - span.left, budget.units)
@@ -114,8 +114,8 @@ pub spec fn Blit.after(self, budget: Size, rule: RowRule) -> (Blit, Size, Bool) 
   }
 
   is_done = span.is_empty() and @rows.top >= @rows.bottom
-  needed = rule.units_to_start(max(@rows.right - @rows.left, 0))
-  if is_done or not span.is_empty() or rest < needed {
+  may_start = rule.may_start(max(@rows.right - @rows.left, 0), rest)
+  if is_done or not span.is_empty() or not may_start {
     return (Blit { ..self, rows: Rows { ..@rows, span } }, rest, is_done)
   }
 

@@ -3,7 +3,7 @@
 import ./budget { Budget }
 import ./commands { Rect }
 import ./meaning { rect_covers }
-import ./row_rule { NextRow }
+import ./row_rule { NextRow, RowRule }
 import ./span { Span }
 import ./window { Extent, Window }
 import ./work { cost_of_rows, row_cost }
@@ -30,15 +30,22 @@ pub inline fn Rows.clip(window: Window, area: Rect) -> Rows? {
 
 pub inline fn Rows.width(self) -> Int { @right - @left }
 
-pub inline fn Rows.is_done(self) -> Bool { @span.is_empty() and @top == @bottom }
+// With == in place of >=, a plain build would keep a guard on each row.
+pub inline fn Rows.is_done(self) -> Bool { @span.is_empty() and @top >= @bottom }
 
 // Makes sure that the span has pixels to draw, by paying to start the next row if it has none.
-// Returns false if that has to wait, since the budget has less than `needed`.
-pub inline fn Rows.enter_row(edit self, order: Order, edit budget: Budget, needed: Size) -> Bool {
-  proved require needed >= row_cost and (@span.size() != 0 or @top < @bottom)
+// Returns false if the rule won't start that row, whose pixels cost pixels_cost in all.
+pub inline fn Rows.enter_row(
+  edit self,
+  order: Order,
+  edit budget: Budget,
+  rule: RowRule,
+  pixels_cost: Size,
+) -> Bool {
+  proved require @span.size() != 0 or @top < @bottom
 
   if not @span.is_empty() { return true }
-  if budget.units < needed { return false }
+  if not rule.may_start(pixels_cost, budget.units) { return false }
   budget.spend(row_cost)
   match order {
     :downward => {

@@ -63,7 +63,7 @@ pub fn Stamp.draw(
     }
   }
 
-  needed = rule.units_to_start(@picture.cost_of(@rows.width()))
+  pixels_cost = @picture.cost_of(@rows.width())
   loop {
     invariant @fits(window) and budget.units <= old budget.units
 
@@ -88,7 +88,7 @@ pub fn Stamp.draw(
     }
 
     if @rows.is_done() { return true }
-    if not @rows.enter_row(:downward, edit budget, needed) { return false }
+    if not @rows.enter_row(:downward, edit budget, rule, pixels_cost) { return false }
 
     // Even a run of no pixels would divide to find its place in the source.
     edit span = @rows.span
@@ -117,8 +117,8 @@ pub spec fn Stamp.after(self, budget: Size, rule: RowRule) -> (Stamp, Size, Bool
   span = Span { ..@rows.span, left: @rows.span.left + count }
   rest = budget - @picture.cost_of(count)
   is_done = span.is_empty() and @rows.top >= @rows.bottom
-  needed = rule.units_to_start(@picture.cost_of(max(@rows.right - @rows.left, 0)))
-  if is_done or not span.is_empty() or rest < needed {
+  may_start = rule.may_start(@picture.cost_of(max(@rows.right - @rows.left, 0)), rest)
+  if is_done or not span.is_empty() or not may_start {
     return (Stamp { ..self, rows: Rows { ..@rows, span } }, rest, is_done)
   }
 

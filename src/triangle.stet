@@ -134,9 +134,9 @@ pub simd fn Triangle.draw(
     }
 
     if @span.is_empty() {
-      if @top == @bottom { return true }
+      if @top >= @bottom { return true }
       row = @top_row(window)
-      if budget.units < rule.units_to_start(row.right - row.left) { return false }
+      if not rule.may_start(row.right - row.left, budget.units) { return false }
       budget.spend(row_cost)
       if @top == @middle { @short = @lower }
       @span = row
@@ -195,7 +195,7 @@ pub spec fn Triangle.after(
   short = if @top == @middle { @lower } else { @short }
   (one, other) = (window.clip_x(@long.position), window.clip_x(short.position))
   row = Span { y: @top, left: min(one, other), right: max(one, other) }
-  if is_done or not span.is_empty() or rest < rule.units_to_start(row.size()) {
+  if is_done or not span.is_empty() or not rule.may_start(row.size(), rest) {
     return (Triangle { ..self, span }, rest, is_done)
   }
 

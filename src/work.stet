@@ -18,6 +18,9 @@ pub const line_pixel_cost = 8
 // One visible pixel that's looked up by itself, in a stencil or an image whose width changes.
 pub const sampled_pixel_cost = 4
 
+// The price of the dearest step.
+pub const min_allowance = command_cost
+
 // The most that this many rows can cost, if the pixels of each cost no more than per_row.
 pub spec fn cost_of_rows(rows: Int, per_row: Int) -> Int { rows * (row_cost + per_row) }
 
