@@ -4,10 +4,6 @@
 pub module
 
 // This covers the modules in src/ too, so no list of commands can crash the server.
-//
-// For a server to say this too, each `proved require` and the claim on Job may only call spec
-// functions, at any depth. An importer doesn't know that an ordinary function returns, so it won't
-// rest a guard on a condition that calls one. slow/strict_server.py checks that.
 must not panic
 
 import ./src/budget { Budget }

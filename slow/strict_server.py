@@ -3,7 +3,8 @@
 
 A program inside this project can't show that, since it gets the package's proofs as its own.
 `stet add` proves much of the package again, which can take two minutes. Run this from the
-project's top after changing a loop, a `proved require` or a type's claim.
+project's top after changing a loop, a `proved require` or a type's claim. In the gate,
+test/loops.sh and test/preconditions.py look for the two known ways to break it.
 """
 import os
 import subprocess

@@ -97,6 +97,7 @@ pub spec fn Blit.fits(self, window: Window) -> Bool {
   @rows.fits(window, @order()) and @rows.is_inside(@dx, @dy, window.width, window.height)
 }
 
+// draw works this out for itself, since `fits` may only call spec functions.
 spec fn Blit.order(self) -> Order {
   if @dy > 0 { :upward } else { :downward }
 }

@@ -30,13 +30,22 @@ pub fn Picture.problem(self, data_size: Size) -> Problem? {
 }
 
 pub fn Picture.is_empty(self) -> Bool {
+  claim result == @spec_is_empty()
+
   @source.width <= 0 or @source.height <= 0 or @area.is_empty()
+}
+
+// Its twin, for a `proved require` or a `fits`. If one of those called an ordinary function, a
+// server couldn't be released with `must not panic`. The other spec_ functions are here for the
+// same reason.
+pub spec fn Picture.spec_is_empty(self) -> Bool {
+  @source.width <= 0 or @source.height <= 0 or @area.width == 0 or @area.height == 0
 }
 
 // Whether data of this many words holds the whole source, even what isn't shown. An empty picture
 // needs none.
 pub fn Picture.is_within(self, data_size: Size) -> Bool {
-  claim result == (@is_empty() or source_is_within(@source, @elements_in(data_size)))
+  claim result == @spec_is_within(data_size)
 
   if @is_empty() { return true }
 
@@ -44,6 +53,12 @@ pub fn Picture.is_within(self, data_size: Size) -> Bool {
   (first_row, last_row) = (row_start(@source, 0), row_start(@source, Int(@source.height) - 1))
   min(first_row, last_row) >= 0
     and max(first_row, last_row) + @source.width <= @elements_in(data_size)
+}
+
+// Its twin, for a `proved require`.
+pub spec fn Picture.spec_is_within(self, data_size: Int) -> Bool {
+  elements = if @ink is :words { data_size } else { 32 * data_size }
+  @spec_is_empty() or source_is_within(@source, elements)
 }
 
 fn Picture.elements_in(self, data_size: Size) -> Int {
@@ -57,7 +72,14 @@ fn Picture.elements_in(self, data_size: Size) -> Int {
 fn Picture.is_direct(self) -> Bool { @ink is :words and @source.width == @area.width }
 
 pub fn Picture.cost_of(self, count: Extent) -> Size {
+  claim result == @spec_cost_of(count)
+
   if @is_direct() { count } else { count * sampled_pixel_cost }
+}
+
+// Its twin, for a `proved require`.
+pub spec fn Picture.spec_cost_of(self, count: Int) -> Int {
+  if @ink is :words and @source.width == @area.width { count } else { count * sampled_pixel_cost }
 }
 
 // How many of its pixels these units pay for.
@@ -67,7 +89,7 @@ pub fn Picture.pixels_for(self, units: Size) -> Size {
 
 // Draws on a run of the window's pixels, which starts at (x, y).
 pub inline fn Picture.paint(self, edit run: [Color], data: [u32], x: Int, y: Int) {
-  proved require @has_run(x, y, run.size) and @has_source(data.size)
+  proved require @has_run(x, y, run.size) and @spec_is_within(data.size)
   claim @has_painted(run.size, old run, run, data, x, y)
 
   row = under_center(y - @area.y, @source.height, @area.height)
@@ -138,21 +160,12 @@ fn row_start(source: Source, row: Int) -> Int {
   source.start + row * source.stride
 }
 
-pub spec fn Picture.has_pixels(self) -> Bool {
-  min(@source.width, @source.height) > 0 and min(@area.width, @area.height) > 0
-}
-
 // Whether it covers (x, y), and count pixels from there on.
 pub spec fn Picture.has_run(self, x: Int, y: Int, count: Int) -> Bool {
-  @has_pixels()
+  not @spec_is_empty()
     and @area.x <= x < @area.x + @area.width
     and x + count <= @area.x + @area.width
     and @area.y <= y < @area.y + @area.height
-}
-
-// Whether data of this many words holds the whole source.
-pub spec fn Picture.has_source(self, data_size: Int) -> Bool {
-  source_is_within(@source, if @ink is :words { data_size } else { 32 * data_size })
 }
 
 // The color that it gives a pixel of the window, or none if it leaves that pixel alone.

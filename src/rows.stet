@@ -42,7 +42,7 @@ pub inline fn Rows.enter_row(
   rule: RowRule,
   pixels_cost: Size,
 ) -> Bool {
-  proved require @span.size() != 0 or @top < @bottom
+  proved require not @span.spec_is_empty() or @top < @bottom
 
   if not @span.is_empty() { return true }
   if not rule.may_start(pixels_cost, budget.units) { return false }
@@ -66,7 +66,7 @@ pub spec fn Rows.fits(self, window: Window, order: Order) -> Bool {
   @left < @right <= window.width
     and @top <= @bottom <= window.height
     and @span.fits(window)
-    and (@span.size() == 0
+    and (@span.spec_is_empty()
       or (@left <= @span.left
         and @span.right <= @right
         and if order is :upward { @span.y >= @bottom } else { @span.y < @top }))
@@ -78,7 +78,7 @@ pub spec fn Rows.is_inside(self, x: Int, y: Int, width: Int, height: Int) -> Boo
     and @right <= x + width
     and y <= @top
     and @bottom <= y + height
-    and (@span.size() == 0 or y <= @span.y < y + height)
+    and (@span.spec_is_empty() or y <= @span.y < y + height)
 }
 
 // Whether this pixel is still to be drawn.

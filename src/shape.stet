@@ -75,7 +75,15 @@ pub fn Shape.start(command: Command, window: Window) -> Shape? {
 
 // Whether it draws from a source that data of this many words doesn't wholly hold.
 pub fn Shape.is_outside_data(self, data_size: Size) -> Bool {
+  claim result == @spec_is_outside_data(data_size)
+
   self is :stamp(stamp) and not stamp.picture.is_within(data_size)
+}
+
+// Its twin, for a `proved require`. If one of those called an ordinary function, a server couldn't
+// be released with `must not panic`.
+spec fn Shape.spec_is_outside_data(self, data_size: Int) -> Bool {
+  self is :stamp(stamp) and not stamp.picture.spec_is_within(data_size)
 }
 
 // Draws as much as the budget pays for, and returns whether it finished.
@@ -88,7 +96,7 @@ pub fn Shape.draw(
   data: [u32],
 ) -> Bool {
   proved require @fits(window) and window.has_screen(pixels)
-  proved require if self is :stamp(stamp) { stamp.picture.has_source(data.size) }
+  proved require not @spec_is_outside_data(data.size)
   claim @fits(window) and budget.units <= old budget.units
   claim window.same_outside(old pixels, pixels)
   claim every size: Size { @is_outside_data(size) == (old self).is_outside_data(size) }

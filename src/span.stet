@@ -6,7 +6,15 @@ import ./work { row_cost }
 
 pub data Span { y: Extent = 0, left: Extent = 0, right: Extent = 0 }
 
-pub fn Span.is_empty(self) -> Bool { @left == @right }
+pub fn Span.is_empty(self) -> Bool {
+  claim result == @spec_is_empty()
+
+  @left == @right
+}
+
+// Its twin, for a `proved require` or a `fits`. If one of those called an ordinary function, a
+// server couldn't be released with `must not panic`.
+pub spec fn Span.spec_is_empty(self) -> Bool { @size() == 0 }
 
 // Paints as many pixels as the budget pays for, from the left.
 pub inline fn Span.paint(

@@ -37,7 +37,7 @@ pub fn Stamp.draw(
   data: [u32],
 ) -> Bool {
   proved require @fits(window) and window.has_screen(pixels)
-  proved require @picture.has_source(data.size)
+  proved require @picture.spec_is_within(data.size)
   claim @fits(window) and budget.units <= old budget.units
   claim window.same_outside(old pixels, pixels)
   claim @picture == old @picture
@@ -103,7 +103,7 @@ pub fn Stamp.draw(
 // Whether all that's left is within both the window and the picture.
 pub spec fn Stamp.fits(self, window: Window) -> Bool {
   area = @picture.area
-  @picture.has_pixels()
+  not @picture.spec_is_empty()
     and @rows.fits(window, :downward)
     and @rows.is_inside(area.x, area.y, area.width, area.height)
 }

@@ -161,7 +161,7 @@ pub spec fn Triangle.fits(self, window: Window) -> Bool {
   @top <= @bottom <= window.height
     and @middle <= @bottom
     and @span.fits(window)
-    and (@span.size() == 0 or @span.y < @top)
+    and (@span.spec_is_empty() or @span.y < @top)
     and @long.can_take(@bottom - @top)
     and if @top <= @middle {
       @short.can_take(@middle - @top) and @lower.can_take(@bottom - @middle)

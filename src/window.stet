@@ -54,6 +54,12 @@ pub fn Window.new(screen_width: Extent, screen_height: Extent, area: Rect) -> Wi
 // How many pixels the whole screen has.
 pub fn Window.screen_size(self) -> Int { @screen_width * @screen_height }
 
+// Whether there are enough pixels for the whole screen. It's for a `proved require`, so it mustn't
+// call screen_size, or a server couldn't be released with `must not panic`.
+pub spec fn Window.has_screen(self, pixels: [Color]) -> Bool {
+  pixels.size >= @screen_width * @screen_height
+}
+
 internal fn Window.clip_x(self, x: Int) -> Extent { x.clamp(0, @width) }
 
 internal fn Window.clip_y(self, y: Int) -> Extent { y.clamp(0, @height) }
@@ -180,8 +186,8 @@ internal inline fn Window.picture_run(
   data: [u32],
 ) {
   proved require @has_run(x, y, count) and @has_screen(pixels)
-  proved require picture.has_run(x, y, count) and picture.has_source(data.size)
-  require picture.cost_of(count) <= budget.units
+  proved require picture.has_run(x, y, count) and picture.spec_is_within(data.size)
+  proved require picture.spec_cost_of(count) <= budget.units
   claim budget.units == old budget.units - picture.cost_of(count)
   claim budget.units <= old budget.units - count
   claim @same_outside(old pixels, pixels)
@@ -211,11 +217,6 @@ fn Window.offset(self, x: Extent, y: Extent) -> Int {
   claim every i in result..result + (@width - x) { @owns(i) }
 
   (@top + y) * @screen_width + @left + x
-}
-
-// Whether there are enough pixels for the whole screen.
-pub spec fn Window.has_screen(self, pixels: [Color]) -> Bool {
-  pixels.size >= @screen_width * @screen_height
 }
 
 // Whether count pixels of row y, starting at column x, are all in the window.
