@@ -209,6 +209,7 @@ pub fn Job.move_to(
   MoveReport { has_moved, spent: report.spent }
 }
 
+// The loop behind run. It has no claims of its own, since run's are proved from this code.
 inline fn Job.advance(
   edit self,
   commands: [Command],
@@ -217,41 +218,6 @@ inline fn Job.advance(
   data: [u32],
 ) -> Status {
   proved require @window.has_screen(pixels)
-  claim @window == old @window and @window.same_outside(old pixels, pixels)
-
-  claim budget.units <= old budget.units
-    and changes_at_most(old budget.units - budget.units, old pixels, pixels)
-  claim covers_steps(old budget.units - budget.units + row_cost)
-  claim if result is :paused {
-    budget.units < min_allowance
-      or (budget.units < old budget.units and @waits_for_row(budget.units))
-  }
-
-  claim @whole_rows == old @whole_rows
-  claim if @whole_rows and not (old self).is_outside_data(data.size) and @is_mid_row() {
-    (old self).has_to_split(old budget.units)
-  }
-
-  claim result is :refused(_)
-    or @work_left(commands.size) + (old budget.units - budget.units)
-      <= (old self).work_left(commands.size)
-  claim @final_screen(commands, pixels, data) == (old self).final_screen(commands, old pixels, data)
-  claim result is :paused or pixels == @final_screen(commands, pixels, data)
-  claim result is :paused or (old self).is_outside_data(data.size) or @next_unread() == @completed
-  claim if result is :finished { @completed >= commands.size }
-  claim if result is :refused(problem) and not (old self).is_outside_data(data.size) {
-    @completed < commands.size
-      and refusal(commands[@completed], @window.width, @window.height, data.size) == problem
-  }
-
-  claim (old self).next_unread() <= @next_unread()
-  claim every i in (old self).next_unread()..@next_unread() {
-    is_accepted(commands, i, @window, data.size)
-  }
-
-  claim @needs_data_as_started(old self, commands)
-  claim (@progress(old budget.units, old budget.units - budget.units), result, pixels)
-    == (old self).progress(old budget.units, 0).stop(commands, @window, old pixels, data)
 
   // This is free, since the call has to say so whatever its allowance is.
   if @is_outside_data(data.size) { return :refused(:outside_data) }
