@@ -57,8 +57,6 @@ pub fn Blit.draw(
     }
   }
 
-  order: Order = if @dy > 0 { :upward } else { :downward }
-  pixels_cost: Size = @rows.width()
   loop {
     invariant @fits(window) and budget.units <= old budget.units
 
@@ -81,7 +79,8 @@ pub fn Blit.draw(
     }
 
     if @rows.is_done() { return true }
-    if not @rows.enter_row(order, edit budget, rule, pixels_cost) { return false }
+    order: Order = if @dy > 0 { :upward } else { :downward }
+    if not @rows.enter_row(order, edit budget, rule, @rows.width()) { return false }
 
     edit span = @rows.span
     count = min(span.right - span.left, budget.units)
@@ -115,7 +114,7 @@ pub spec fn Blit.after(self, budget: Size, rule: RowRule) -> (Blit, Size, Bool) 
   }
 
   is_done = span.is_empty() and @rows.top >= @rows.bottom
-  may_start = rule.may_start(max(@rows.right - @rows.left, 0), rest)
+  may_start = rule.may_start(@rows.right - @rows.left, rest)
   if is_done or not span.is_empty() or not may_start {
     return (Blit { ..self, rows: Rows { ..@rows, span } }, rest, is_done)
   }

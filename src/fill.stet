@@ -49,7 +49,6 @@ pub simd fn Fill.draw(
     }
   }
 
-  pixels_cost: Size = @rows.width()
   loop {
     invariant @rows.fits(window, :downward) and budget.units <= old budget.units
 
@@ -72,7 +71,7 @@ pub simd fn Fill.draw(
     }
 
     if @rows.is_done() { return true }
-    if not @rows.enter_row(:downward, edit budget, rule, pixels_cost) { return false }
+    if not @rows.enter_row(:downward, edit budget, rule, @rows.width()) { return false }
     @rows.span.paint(window, edit pixels, @color, edit budget)
     if not @rows.span.is_empty() { return false }
   }
@@ -85,7 +84,7 @@ pub spec fn Fill.after(self, budget: Size, rule: RowRule) -> (Fill, Size, Bool) 
 
   (span, rest) = @rows.span.after(budget)
   is_done = span.is_empty() and @rows.top >= @rows.bottom
-  may_start = rule.may_start(max(@rows.right - @rows.left, 0), rest)
+  may_start = rule.may_start(@rows.right - @rows.left, rest)
   if is_done or not span.is_empty() or not may_start {
     return (Fill { ..self, rows: Rows { ..@rows, span } }, rest, is_done)
   }

@@ -10,6 +10,7 @@ import ./work { cost_of_rows, row_cost }
 
 // The rows from top up to bottom haven't been started. The span is the rest of the one that has.
 pub data Rows { left: Extent, right: Extent, top: Extent, bottom: Extent, span: Span }
+  where left < right
 
 pub type Order = downward | upward
 
@@ -28,7 +29,7 @@ pub inline fn Rows.clip(window: Window, area: Rect) -> Rows? {
   Rows { left, right, top, bottom, span: Span {} }
 }
 
-pub inline fn Rows.width(self) -> Int { @right - @left }
+pub inline fn Rows.width(self) -> Extent { @right - @left }
 
 // With == in place of >=, a plain build would keep a guard on each row.
 pub inline fn Rows.is_done(self) -> Bool { @span.is_empty() and @top >= @bottom }
@@ -63,7 +64,7 @@ pub inline fn Rows.enter_row(
 
 // Whether it's all within the window, and the span is part of a row that comes before the others.
 pub spec fn Rows.fits(self, window: Window, order: Order) -> Bool {
-  @left < @right <= window.width
+  @right <= window.width
     and @top <= @bottom <= window.height
     and @span.fits(window)
     and (@span.spec_is_empty()

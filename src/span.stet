@@ -4,7 +4,7 @@ import ./commands { Color }
 import ./window { Extent, Window }
 import ./work { row_cost }
 
-pub data Span { y: Extent = 0, left: Extent = 0, right: Extent = 0 }
+pub data Span { y: Extent = 0, left: Extent = 0, right: Extent = 0 } where left <= right
 
 pub fn Span.is_empty(self) -> Bool {
   claim result == @spec_is_empty()
@@ -32,7 +32,7 @@ pub inline fn Span.paint(
 }
 
 pub spec fn Span.fits(self, window: Window) -> Bool {
-  @left <= @right <= window.width and @y < window.height
+  @right <= window.width and @y < window.height
 }
 
 pub spec fn Span.size(self) -> Int { @right - @left }
@@ -44,7 +44,7 @@ pub spec fn Span.prepaid(self) -> Int {
 
 // What's left of the span and of the budget, once the budget has been spent on its left end.
 pub spec fn Span.after(self, budget: Size) -> (Span, Size) {
-  count = min(max(@size(), 0), budget)
+  count = min(@size(), budget)
   (Span { ..self, left: @left + count }, budget - count)
 }
 

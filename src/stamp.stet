@@ -113,11 +113,11 @@ pub spec fn Stamp.after(self, budget: Size, rule: RowRule) -> (Stamp, Size, Bool
   claim result.1 <= budget
   decreases @rows.bottom - @rows.top
 
-  count = min(max(@rows.span.size(), 0), @picture.pixels_for(budget))
+  count = min(@rows.span.size(), @picture.pixels_for(budget))
   span = Span { ..@rows.span, left: @rows.span.left + count }
   rest = budget - @picture.cost_of(count)
   is_done = span.is_empty() and @rows.top >= @rows.bottom
-  may_start = rule.may_start(@picture.cost_of(max(@rows.right - @rows.left, 0)), rest)
+  may_start = rule.may_start(@picture.cost_of(@rows.right - @rows.left), rest)
   if is_done or not span.is_empty() or not may_start {
     return (Stamp { ..self, rows: Rows { ..@rows, span } }, rest, is_done)
   }
