@@ -76,7 +76,7 @@ pub fn Job.new(window: Window, whole_rows: Bool = false) -> Job {
 // Draws from where the last call stopped, until the list ends, a command is refused or the next
 // step would exceed the allowance. Pass the same list each time, and the whole screen's pixels.
 // Pictures are drawn from the client's data, which may change between calls. Never pass the screen
-// as the data, since Stet would copy all of it before each call.
+// as the data. If it's a List, Stet would silently copy all of it before each call.
 //
 // It's too large to be inlined unasked, and a real call makes the shortest turns a sixth slower.
 pub inline fn Job.run(
