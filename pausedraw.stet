@@ -226,6 +226,7 @@ inline fn Job.advance(
 
   rule = RowRule { whole_rows: @whole_rows, allowance: budget.units }
   loop {
+    // Only a command that an earlier call started can be short of data.
     invariant not @is_outside_data(data.size) and @needs_data_as_started(old self, commands)
     invariant @progress(old budget.units, old budget.units - budget.units)
         .stop(commands, @window, pixels, data)
