@@ -1,7 +1,7 @@
-import pausedraw { Command, Report, Status }
+import pausedraw { Color, Command, Extent, Job, Report, Status }
 import ./helpers {
-  expect_model, expect_model_at_every_pause, new_job, new_screen, outcome, small, small_rows,
-  untouched,
+  Screen, expect_model, expect_model_at_every_pause, finished, new_job, new_screen, outcome, paused,
+  small, small_rows, untouched,
 }
 import ./shorthand { highest, lowest, rect, source, unlimited }
 
@@ -24,6 +24,35 @@ test "an image is stretched or shrunk to its destination" {
     == ("10 11 11 . / 14 15 15 . / 14 15 15 .", :finished, 148)
   expect outcome(:image(source(0, 8, 8, 1), rect(0, 0, 4, 1)), words)
     == ("11 13 15 17 / . . . . / . . . .", :finished, 96)
+}
+
+// A job whose window is a whole screen of one row, and that screen's blank pixels.
+fn one_row(width: Extent) -> (Job, List<Color>) {
+  job = new_job(rect(0, 0, width, 1), on: Screen { width, height: 1 })
+  (job, List.filled(width, Color(0)))
+}
+
+test "a stretched row goes on from where it paused" {
+  var (job, pixels) = one_row(5)
+  commands = [Command.image(source(0, 2, 2, 1), rect(0, 0, 5, 1))]
+  expect job.run(commands, edit pixels, 90, [10, 20]) == paused(88)
+  expect pixels == [10, 10, 0, 0, 0]
+  expect job.run(commands, edit pixels, 64, [10, 20]) == finished(12)
+  expect pixels == [10, 10, 20, 20, 20]
+}
+
+test "a shrunk row takes the words under its pixels' centers" {
+  var (job, pixels) = one_row(3)
+  commands = [Command.image(source(0, 7, 7, 1), rect(0, 0, 3, 1))]
+  expect job.run(commands, edit pixels, 500, [1, 2, 3, 4, 5, 6, 7]) == finished(92)
+  expect pixels == [2, 4, 6]
+}
+
+test "the middle of the widest stretch is exact" {
+  var (job, pixels) = one_row(4)
+  commands = [Command.image(source(0, 2, 2, 1), rect(-1073741821, 0, highest, 1))]
+  expect job.run(commands, edit pixels, 500, [10, 20]) == finished(96)
+  expect pixels == [10, 10, 20, 20]
 }
 
 test "an image that's only stretched downward costs one unit a pixel" {
