@@ -43,6 +43,7 @@ def build_server(folder):
     output_of("stet", "add", package, "gfx/pausedraw", cwd=server)
     for path, to in [
         ("bench/lists.stet", "src/main.stet"),
+        ("bench/hostile.stet", "src/hostile.stet"),
         ("tests/shorthand.stet", "tests/shorthand.stet"),
     ]:
         copy_file(path, f"{server}/{to}", "import pausedraw", "import gfx/pausedraw")
