@@ -99,31 +99,32 @@ pub inline fn Picture.paint(self, edit run: [Color], data: [u32], x: Int, y: Int
     return
   }
 
-  var scan = Scan.new(first, @source.width, @area.width)
+  start = row_start(@source, row)
+  var scan = Scan.new(start, first, @source.width, @area.width)
   match @ink {
     :words => for k in 0..run.size {
-      invariant scan.is_at(first + k, @source.width, @area.width)
+      invariant scan.is_at(start, first + k, @source.width, @area.width)
 
       // The first k pixels are drawn, and the rest are as they were.
       invariant @has_painted(k, old run, run, data, x, y)
 
       // This step makes the proof quick and steady.
-      prove element_under(@source, @area, x + k, y) == element(@source, scan.column, row)
+      prove element_under(@source, @area, x + k, y) == scan.element
 
-      run[k] = word_at(@source, data, scan.column, row)
+      run[k] = word_at(@source, data, scan.element, row)
       scan.step()
     }
     :bits(color, background) => for k in 0..run.size {
-      invariant scan.is_at(first + k, @source.width, @area.width)
+      invariant scan.is_at(start, first + k, @source.width, @area.width)
 
       // The first k pixels are drawn, and the rest are as they were.
       invariant @has_painted(k, old run, run, data, x, y)
 
-      prove element_under(@source, @area, x + k, y) == element(@source, scan.column, row)
+      prove element_under(@source, @area, x + k, y) == scan.element
 
       // Both colors are at hand before the bit is tested, so that there's no branch to mispredict.
       other = background else run[k]
-      run[k] = if bit_at(@source, data, scan.column, row) { color } else { other }
+      run[k] = if bit_at(@source, data, scan.element, row) { color } else { other }
       scan.step()
     }
   }
@@ -138,19 +139,18 @@ inline fn words_at(source: Source, data: [u32], column: Int, row: Int, count: Si
   data[first..first + count]
 }
 
-inline fn word_at(source: Source, data: [u32], column: Int, row: Int) -> u32 {
-  proved require 0 <= column < source.width and 0 <= row < source.height
+inline fn word_at(source: Source, data: [u32], word: Int, row: Int) -> u32 {
+  proved require is_in_row(source, word, row)
   proved require source_is_within(source, data.size)
 
-  data[row_start(source, row) + column]
+  data[word]
 }
 
-inline fn bit_at(source: Source, data: [u32], column: Int, row: Int) -> Bool {
-  proved require 0 <= column < source.width and 0 <= row < source.height
+inline fn bit_at(source: Source, data: [u32], bit: Int, row: Int) -> Bool {
+  proved require is_in_row(source, bit, row)
   proved require source_is_within(source, data.size * 32)
-  claim bit_of(data, element(source, column, row)) == result
+  claim bit_of(data, bit) == result
 
-  bit = row_start(source, row) + column
   ((data[bit >> 5] >> (bit & 31)) & 1) == 1
 }
 
@@ -158,6 +158,11 @@ fn row_start(source: Source, row: Int) -> Int {
   proved require 0 <= row < source.height
 
   source.start + row * source.stride
+}
+
+// Whether the data's element n is in this row of the source.
+spec fn is_in_row(source: Source, n: Int, row: Int) -> Bool {
+  0 <= row < source.height and 0 <= n - element(source, 0, row) < source.width
 }
 
 // Whether it covers (x, y), and count pixels from there on.
