@@ -61,10 +61,11 @@ pub type Job {
   // How many commands have been drawn in full. After a refusal, it's the refused one's index.
   pub readonly completed: Size = 0,
 
-  // What's left of the next command, if it has been started.
+  // What's left of the next command, if it has been started. The `where` leaves room to count it.
+  // As a claim, it would leave a guard on each command.
   shape: Shape? = none,
-}
-  claim if @shape is some(shape) { shape.fits(@window) and @completed < 1 << 56 }
+} where shape is none or completed < 1 << 56
+  claim if @shape is some(shape) { shape.fits(@window) }
 
 // With whole_rows, it only splits a row that costs more than a call's whole allowance.
 pub fn Job.new(window: Window, whole_rows: Bool = false) -> Job {
