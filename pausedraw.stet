@@ -246,12 +246,11 @@ inline fn Job.advance(
       @shape = Shape.start(command, @window)
     }
 
-    if edit @shape is some(shape)
-        and not shape.draw(@window, edit pixels, edit budget, rule, data) {
-      return :paused
+    if edit @shape is some(shape) {
+      if not shape.draw(@window, edit pixels, edit budget, rule, data) { return :paused }
+      @shape = none
     }
 
-    @shape = none
     @completed += 1
   }
 }

@@ -154,7 +154,7 @@ inline fn bit_at(source: Source, data: [u32], bit: Int, row: Int) -> Bool {
   ((data[bit >> 5] >> (bit & 31)) & 1) == 1
 }
 
-fn row_start(source: Source, row: Int) -> Int {
+inline fn row_start(source: Source, row: Int) -> Int {
   proved require 0 <= row < source.height
 
   source.start + row * source.stride
