@@ -133,8 +133,9 @@ pub fn Line.draw(edit self, window: Window, edit pixels: [Color], edit budget: B
   start = @along
   stop = min(@end, start + budget.units / line_pixel_cost)
 
-  // A line that has left the window never comes back.
-  while @along < stop and 0 <= @across.position < breadth {
+  // A line that has left the window never comes back. A negative position wraps to a huge one, so
+  // one comparison for each pixel covers both sides.
+  while @along < stop and u64.wrap(@across.position) < u64(breadth) {
     invariant covers_steps((@along - start) * line_pixel_cost)
     invariant start <= @along <= stop
     invariant @after(window, budget.units - (@along - start) * line_pixel_cost)
