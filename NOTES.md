@@ -11,6 +11,7 @@
 8. No list of commands or data, and no change to either, can crash or hang a server that follows README.md, or make it allocate memory, even as it moves or resizes a window. Such a server can be released with `must not panic` and `must terminate`.
 9. The saved record holds no pointers, and has a fixed size of at most 256 bytes.
 10. A job with whole rows starts a row of a fill, a triangle, a copy, an image or a stencil if what's left of the allowance pays for all of it. Otherwise it pauses before the row, and pays nothing toward it. The one exception is a call with at least the minimum allowance that hasn't spent anything yet, which draws as much of the row as it can. Each later call then draws as much of the rest as it can pay for, even with less than the minimum.
+11. In a program that adds the package, and in calls of 10,000 units, no kind of command takes over 0.5% more instructions than it did at 161530f. A stretched or shrunk image takes no more at all.
 
 ## Other rules
 - A command is read once, when it's started, so changing it afterward doesn't affect how much data it needs. A job that has finished goes on with any commands that are then added to its list.
