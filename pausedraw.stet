@@ -232,10 +232,14 @@ inline fn Job.advance(
     invariant @progress(old budget.units, old budget.units - budget.units)
         .stop(commands, @window, pixels, data)
       == (old self).progress(old budget.units, 0).stop(commands, @window, old pixels, data)
+
+    // Only the first pass can begin with a half-drawn command.
     invariant @shape is none or (self == old self and budget.units == old budget.units)
     invariant covers_steps(
       old budget.units - budget.units + if @shape is none { row_cost } else { 0 }
     )
+
+    // The screen is still headed for the same pixels. This makes the proof quick and steady.
     invariant @final_screen(commands, pixels, data)
       == (old self).final_screen(commands, old pixels, data)
 
