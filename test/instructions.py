@@ -11,7 +11,7 @@ import subprocess
 import sys
 import tempfile
 
-# README.md gives these. On x86-64 with AVX2, calls take up to about 350 over their 12 a unit.
+# README.md gives these. On x86-64 with AVX2, calls take up to about 330 over their 12 a unit.
 PER_CALL = 400
 PER_UNIT = 12
 
